@@ -1,0 +1,68 @@
+// The part of C's type system that the exercises use, and how it's written as source code.
+
+// Sizes are those of x86-64 Linux, where a scalar's alignment is also its size.
+pub table Scalar | spelling: Str | size: Int | is_integer: Bool {
+  char           | "char "       | 1         | true
+  short          | "short "      | 2         | true
+  int            | "int "        | 4         | true
+  long           | "long "       | 8         | true
+  float          | "float "      | 4         | false
+  double         | "double "     | 8         | false
+  pointer        | "void *"      | 8         | false
+}
+
+pub type Kind = struct | union
+pub type Length = Int where it >= 1
+pub type CType = scalar(Scalar) | array(CType, Length) | record(Kind, List<Member>)
+pub data Member { name: Text, c_type: CType }
+
+// Something inside a record, such as `b[1].c`.
+pub data Part {
+  name: Text,
+  // The position of the member or element to enter at each level, from the outside in.
+  route: List<Size>,
+  c_type: CType,
+}
+
+// Returns every member and element at any depth, each just before its own parts.
+pub fn CType.parts(self) -> List<Part> {
+  var parts = List<Part>()
+  add_parts_of(Part { name: "", route: [], c_type: self }, edit parts)
+  parts
+}
+
+fn add_parts_of(outer: Part, edit parts: List<Part>) {
+  for part in outer.children() {
+    parts.push(part)
+    add_parts_of(part, edit parts)
+  }
+}
+
+// Returns the members of a record or the elements of an array.
+pub fn Part.children(self) -> List<Part> {
+  var children = List<Part>()
+  match @c_type {
+    :scalar(_) => {}
+    :array(element, length) => for at in 0..length {
+      children.push(Part { name: "{@name}[{at}]", route: @route + [at], c_type: element })
+    }
+    :record(_, members) => for at, member in members {
+      name = if @route.is_empty() { member.name } else { "{@name}.{member.name}" }
+      children.push(Part { name, route: @route + [at], c_type: member.c_type })
+    }
+  }
+
+  children
+}
+
+// Returns C source that declares a variable of this type, with no line break at its end.
+pub fn CType.declare(self, name: Str, indent: Str) -> Text {
+  match self {
+    :scalar(scalar) => "{indent}{scalar.spelling}{name};"
+    :array(element, length) => element.declare("{name}[{length}]", indent)
+    :record(kind, members) => {
+      body = members.map(member => member.c_type.declare(member.name, "{indent}    "))
+      "{indent}{kind.name} \{\n{body.join("\n")}\n{indent}} {name};"
+    }
+  }
+}
