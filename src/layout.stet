@@ -1,5 +1,6 @@
-// Works out where each part of a C type is in memory.
+// Works out where each part of a C type is in memory, under the real rules or mistaken ones.
 import ./c_types { CType, Kind }
+import ./rules { Rules }
 
 pub type Alignment = Int where it == 1 or it == 2 or it == 4 or it == 8
 
@@ -12,33 +13,81 @@ pub data Placed { offset: Size, layout: Layout }
 // A part's offset from the start of the whole variable, and its size and alignment.
 pub data Span { offset: Size, size: Size, alignment: Alignment }
 
-pub fn lay_out(c_type: CType) -> Layout {
+pub fn lay_out(c_type: CType, rules: Rules) -> Layout {
   match c_type {
-    :scalar(scalar) => Layout { size: scalar.size, alignment: scalar.size, inside: :nothing }
+    :scalar(scalar) => {
+      size = if rules.has(:four_byte_words) and scalar is :long | :pointer {
+        4
+      } else {
+        scalar.size
+      }
+
+      Layout { size, alignment: size, inside: :nothing }
+    }
     :array(element_type, length) => {
-      element = lay_out(element_type)
+      element = lay_out(element_type, rules)
       Layout {
         size: element.size * length,
         alignment: element.alignment,
         inside: :elements(element),
       }
     }
-    :record(kind, members) => arrange(kind, members.map(member => lay_out(member.c_type)))
+    :record(kind, members) => {
+      arrange(kind, members.map(member => lay_out(member.c_type, rules)), rules)
+    }
   }
 }
 
-fn arrange(kind: Kind, members: [Layout]) -> Layout {
-  var placed = List<Placed>()
+fn arrange(kind: Kind, members: [Layout], rules: Rules) -> Layout {
+  overlaps = kind is :union and not rules.has(:union_as_struct)
+  var placed = members.map(member => Placed { offset: 0, layout: member })
   var end: Size = 0
-  var alignment: Alignment = 1
-  for member in members {
-    offset = if kind is :union { 0 } else { end.round_up(member.alignment) }
-    placed.push(Placed { offset, layout: member })
-    end = max(end, offset + member.size)
-    alignment = max(alignment, member.alignment)
+  for at in placing_order(members, rules) {
+    offset = if overlaps { 0 } else { end.round_up(member_alignment(members, at, rules)) }
+    placed[at].offset = offset
+    end = max(end, offset + members[at].size)
   }
 
-  Layout { size: end.round_up(alignment), alignment, inside: :members(placed) }
+  alignment = record_alignment(members, rules)
+  Layout { size: padded_size(end, alignment, rules), alignment, inside: :members(placed) }
+}
+
+fn placing_order(members: [Layout], rules: Rules) -> List<Int> {
+  var order = List.filled_by(members.size, at => at)
+  if rules.has(:reordered) { order.sort_by(at => -members[at].alignment) }
+  order
+}
+
+fn member_alignment(members: [Layout], at: Size, rules: Rules) -> Alignment {
+  member = members[at]
+  if rules.has(:no_padding) { return 1 }
+  if rules.has(:word_slots) { return 8 }
+  if rules.has(:widest_for_all) { return members.map(each => each.alignment).max() else 1 }
+  if rules.has(:aligned_to_four) { return min(member.alignment, 4) }
+  if rules.has(:aligned_to_size) { return alignment_of_scalar_holding(member.size) }
+  member.alignment
+}
+
+table alignment_of_scalar_holding(size: Size) -> Alignment {
+  0..=1 => 1
+  2     => 2
+  3..=4 => 4
+  else  => 8
+}
+
+fn record_alignment(members: [Layout], rules: Rules) -> Alignment {
+  if rules.has(:aligned_as_first) and members.first() is some(first) { return first.alignment }
+  var alignment: Alignment = 1
+  for at in 0..members.size {
+    alignment = max(alignment, member_alignment(members, at, rules))
+  }
+
+  alignment
+}
+
+fn padded_size(end: Size, alignment: Alignment, rules: Rules) -> Size {
+  if rules.has(:no_trailing_padding) { return end }
+  end.round_up(if rules.has(:rounded_to_eight) { 8 } else { alignment })
 }
 
 // Finds a part by its route, which has to come from the type that was laid out.
