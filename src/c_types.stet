@@ -66,3 +66,13 @@ pub fn CType.declare(self, name: Str, indent: Str) -> Text {
     }
   }
 }
+
+// Returns the type of the part that a route leads to.
+pub fn CType.follow(self, route: [Size]) -> read CType {
+  [step, ..] = route else return self
+  match self {
+    :scalar(_) => panic("a route can't enter a scalar")
+    :array(element, _) => element.follow(route[1..])
+    :record(_, members) => members[step].c_type.follow(route[1..])
+  }
+}

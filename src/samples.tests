@@ -1,5 +1,5 @@
-// Short ways for tests to write C types.
-import ./c_types { CType, Kind, Member }
+// Short ways for tests to write C types and name their parts.
+import ./c_types { CType, Kind, Member, Part }
 
 pub fn char() -> CType { :scalar(:char) }
 pub fn short() -> CType { :scalar(:short) }
@@ -17,4 +17,8 @@ fn record_of(kind: Kind, types: [CType]) -> CType {
     name: "{Char(u8(97 + at))}",
     c_type: types[at],
   }))
+}
+
+pub fn part_of(record: CType, name: Str) -> Part {
+  record.parts().first_where(part => part.name == name) else panic("no part is named {name}")
 }
