@@ -1,0 +1,60 @@
+// How answers are typed and shown. Reading is generous, so that nobody is marked on their spelling.
+import codec
+import ./exercise { Answer, Question }
+
+const byte_separators = ascii_set(" \t,|[]\{}")
+
+pub fn show(answer: Answer) -> Text {
+  match answer {
+    :number(number) => "{number}"
+    :bytes(bytes) => bytes.map(byte => Int(byte).hex(2)).join(" ")
+  }
+}
+
+// Returns none if the line isn't an answer of the kind that the question asks for.
+pub fn read_answer(question: Question, line: Str) -> Answer? {
+  text = line.trim().lower_ascii()
+  if question is :contents(_) {
+    :bytes(try read_bytes(text))
+  } else {
+    :number(try read_number(text))
+  }
+}
+
+// Says how to type an answer, for someone whose line couldn't be read.
+pub fn hint(question: Question) -> Str {
+  if question is :contents(_) {
+    "Type the bytes in hex, lowest address first, as in: 3f 00 b2 a1"
+  } else {
+    "Type a number of bytes, as in: 12"
+  }
+}
+
+fn read_number(text: Str) -> Int? {
+  // A hex number is tried whole first, since "0x1b" ends in what could be a unit.
+  if read_digits(text) is some(number) { return number }
+  read_digits(try ["bytes", "byte", "b"].filter_map(unit => text.strip_suffix(unit)).first())
+}
+
+fn read_digits(text: Str) -> Int? {
+  digits = text.trim_end().trim_prefix("+")
+  if digits.strip_prefix("0x") is some(hex) {
+    hex.parse_digits(16)
+  } else {
+    digits.parse_digits(10)
+  }
+}
+
+fn read_bytes(text: Str) -> List<u8>? {
+  var bytes = List<u8>()
+  for word in text.split_in(byte_separators) { bytes.append(try read_byte_word(word)) }
+  if bytes.is_empty() { none } else { bytes }
+}
+
+// A word is one byte, or a run of them as xxd prints it. A word such as 0x1234 is refused, because
+// it's a number, and doesn't say which of its bytes is first.
+fn read_byte_word(word: Str) -> List<u8>? {
+  digits = word.trim_prefix("0x")
+  if 1 <= digits.size <= 2 and digits.parse_digits(16) is some(byte) { return [u8(byte)] }
+  codec.from_hex(word.replace("..", "00").replace("__", "00").replace("--", "00"))
+}
