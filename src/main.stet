@@ -1,49 +1,84 @@
-// program [FILE]
-//
-// Reads the named file, or standard input if there's none, passes the bytes to the rules module,
-// and writes the result to standard output.
+// The command: it reads the options, and holds the conversation on standard input and output.
 import cli
 import io
-import system
-import ./sample
+import printf
+import ./exercise { Answer, Exercise, Question }
+import ./generator { Level }
+import ./notation
+import ./tutor { Tutor }
+import ./wording
 
-// Reads a file, and writes the result.
-data Options { file: cli.File? }
+type Rounds = Int where it >= 1
 
-Options is cli.Cli { file as "FILE" }
-
-// The ways that a run can fail. Each one holds the message for the user.
-type Failure = read_failed(Text) | write_failed(Text)
-
-// This keeps the whole input in memory. If it may be large, use the reader's `each_line` instead.
-fn read_input(file: cli.File?) -> List<u8> {
-  reader = if file is some(named) { io.reader(named.path()) } else { io.stdin() }
-  reader.read_all()
+// Sets exercises on how C lays out records in memory, and explains wrong answers.
+data Options {
+  level: Level = 1,  // 1 has arrays, 2 adds nested structs and unions, 3 nests deeper
+  rounds: Rounds?,   // stop after this many exercises
+  seed: Int?,        // repeat the lesson that had this seed
 }
 
-// If you add commands that change saved data, have them all save through one function, and check
-// your rules about that data there (`stet doc PROVE-MORE.change`).
-fn run(options: Options) {
-  input = read_input(options.file) catch e { fail Failure.read_failed("{e}") }
-  output = sample.process(input)
-  io.with_stdout(printer => printer(output)) catch e {
-    fail Failure.write_failed("the output is incomplete: {e.text()}")
-  }
+Options is cli.Cli {
+  level as "--level N", rounds as "--rounds N", seed as "--seed N"
 }
 
-// Prints the message on standard error, with any control characters escaped, and returns the code.
-fn report_error(exit_code: u8, message: Str) -> u8 {
-  io.report(exit_code, "program: {system.unquoted_line(message)}")
-}
+// The ways that a student can leave an exercise unfinished.
+type Interruption = skipped | quit
 
 fn main() -> u8 {
-  options = cli.read<Options>("program") catch e { return cli.report(e) }
-  run(options) catch failure {
-    return match failure {
-      :read_failed(message) => report_error(2, message)
-      :write_failed(message) => report_error(3, message)
+  options = cli.read<Options>("padding-tutor") catch e { return cli.report(e) }
+  teach(options) catch e { return io.report(1, "padding-tutor: {e}") }
+  0
+}
+
+fn teach(options: Options) {
+  seed = options.seed else Random.below(1_000_000)
+  var lesson = Tutor.new(seed, options.level), input = io.stdin()
+  io.write_stdout(wording.greeting(seed))
+  while options.rounds != lesson.exercises_set {
+    exercise = lesson.next_exercise()
+    io.write_stdout(wording.heading(lesson.exercises_set, exercise))
+    given = ask_all(exercise, edit input) catch Interruption(interruption) {
+      if interruption is :quit { break }
+      io.write_stdout(wording.solution(exercise))
+      continue
+    }
+
+    io.write_stdout(wording.feedback(exercise, given, tutor.mark(exercise, given)))
+  }
+}
+
+fn ask_all(exercise: Exercise, edit input: io.Reader) -> List<Answer> {
+  var given = List<Answer>()
+  for question in exercise.questions { given.push(ask(question, edit input)) }
+  given
+}
+
+// A line that can't be read as an answer isn't a wrong answer, so the question is asked again.
+fn ask(question: Question, edit input: io.Reader) -> Answer {
+  io.write_stdout(wording.introduction(question))
+  loop {
+    line = read_reply(wording.prompt(question), edit input)
+    match line.trim().lower_ascii() {
+      "quit" | "q" | "exit" => fail Interruption.quit
+      "skip" => fail Interruption.skipped
+      "help" | "?" => io.write_stdout(wording.help)
+      else => {
+        if notation.read_answer(question, line) is some(answer) { return answer }
+        io.write_stdout("  {notation.hint(question)}\n")
+      }
     }
   }
+}
 
-  0
+fn read_reply(prompt: Str, edit input: io.Reader) -> Text {
+  io.write_stdout(prompt)
+  bytes = input.read_line() else {
+    io.write_stdout("\n")
+    fail Interruption.quit
+  }
+
+  // A terminal shows what's typed. Otherwise it's echoed, so that a saved lesson reads the same.
+  line = bytes.utf8_lossy()
+  if not Terminal.is_terminal(:input) { io.write_stdout("{printf.replace_control_chars(line)}\n") }
+  line
 }

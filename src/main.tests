@@ -1,81 +1,60 @@
-// These tests run the real main on a simulated machine. Add your spec's examples here.
-import tasks
-import server/scenarios { CommandResult, check_concurrent, run_command, start_command }
+// These tests run the real main on a simulated machine.
+import server/scenarios { CommandResult, run_command }
+import ./rules { Rules }
 
-// Runs a test's commands on a machine that starts with these files.
-fn with_tool(scene: fn()) {
-  scenarios.run(main, autostart: false, files: [("in", "a\nb\n")], scene)
+fn with_tool(scene: fn()) { scenarios.run(main, autostart: false, scene) }
+
+// Returns the lines that a student types who follows these rules through a whole lesson.
+fn typed_by(rules: Rules, seed: Int, level: Level, rounds: Int) -> Text {
+  var lesson = Tutor.new(seed, level), typed = ""
+  for _ in 0..rounds {
+    exercise = lesson.next_exercise()
+    for answer in exercise.answers(rules) { typed.add("{notation.show(answer)}\n") }
+  }
+
+  typed
 }
 
-// Commands that may run at the same time on the same files. List every command that writes, and one
-// that reads. The test pauses one command at each of its file operations in turn, and runs the
-// other meanwhile. If two runs never share a file, delete this table and its test.
-table Concurrent | arguments: Str {
-  read           | "in"
-}
-
-test "two commands at once act as if one ran after the other" (
-  first: Concurrent,
-  second: Concurrent,
-) with scenarios {
-  // `busy` lists the messages with which a command refuses to run beside another on purpose.
-  with_tool(() => check_concurrent(first.arguments, second.arguments, busy: ["it's busy"]))
-}
-
-// A test like this one suits a command that writes files. It tries a kill, a power loss and a
-// failing disk at each of the command's file operations, and then runs the command again. `reads`
-// are commands that print the state. Without them, it compares the files.
-//
-//   test "whatever fails, the state is the old one or the new one" with scenarios {
-//     with_tool(() => check_all_or_nothing("append in c", reads: ["show c"]))
-//   }
-
-// The generated input uses only a few words, so that the same word often appears more than once.
-table Word | text: Str {
-  a        | "a"
-  b        | "b"
-  blank    | ""
-}
-
-// Replace this with a model of your spec: work out the answer in a slow and obvious way, and
-// compare the whole output.
-test "matches a simple model" (words: List<Word>, ends_with_newline: Bool) with scenarios {
-  var input = words.map(word => word.text).join("\n")
-  if ends_with_newline { input += "\n" }
-  expected = input  // Compute this from `words`, as the spec describes.
+test "correct answers are accepted" (seed: u16, level: Level) with scenarios {
+  input = typed_by(:real, seed, level, 4)
   with_tool(() => {
-    expect run_command("", input: input) == CommandResult { stdout: expected }
+    result = run_command("--seed {seed} --level {level} --rounds 4", input: input)
+    expect result.exit_code == 0 and result.stdout.count("\nCorrect.") == 4
   })
 }
 
-// Changes one byte of a valid input, or truncates the input there. A loop that stops making
-// progress runs into the limits and fails this test.
-test "damaged input doesn't hang the program" (position: u16, new_byte: u8?) {
-  var input = copy "a\nb\n".bytes  // Use an input that has every part of your format in it.
-  index = Int(position) % input.size
-  if new_byte is some(byte) { input[index] = byte } else { input.truncate(index) }
-  _ = tasks.isolated(
-    limits: tasks.Limits { cpu: :total(1s), memory: 1 << 28 },
-    () => sample.process(input).size,
-  )
-}
-
-// Write one line for each case. Keep long output in a file:
-// `const expected: [u8] = embed "../test/a.out"`.
-test "the spec's examples, and each exit code" with scenarios {
+test "help and unreadable lines repeat the question, and aren't marked" with scenarios {
+  input = "help\n\ntwelve\n\u{1b}[2J\n" + typed_by(:real, 1, 1, 1)
   with_tool(() => {
-    expect run_command("in") == CommandResult { stdout: "a\nb\n" }
-    expect run_command("x")
-      == CommandResult { exit_code: 2, stderr: "program: \"x\": no such file or folder\n" }
-    expect run_command("--help").stdout.contains("usage")
+    output = run_command("--seed 1 --rounds 1", input: input).stdout
+    expect output.contains(wording.help) and output.count("Type a number of bytes") == 3
+    expect output.contains("\nCorrect.") and not output.contains("\u{1b}")
   })
 }
 
-// To choose another code, print with `io.write_stdout`.
-test "a reader that goes away ends the tool with 141" with scenarios {
+test "a wrong answer is corrected" with scenarios {
   with_tool(() => {
-    process = start_command("in")
-    process.close_output()
-    expect process.wait_for_exit(1m) == 141
+    output = run_command("--seed 1 --rounds 1", input: "99\n99\n99\n").stdout
+    expect output.contains("  wrong  Size of v: 12, not 99\n") and not output.contains("Correct.")
+  })
+}
+
+test "skip shows the answers, and quit or the end of the input ends the lesson" with scenarios {
+  ending = each("quit\n99\n99\n99\n", " Q\r\n", "4\n", "")
+  with_tool(() => {
+    result = run_command("--seed 1", input: "skip\n{ending}")
+    expect result.exit_code == 0 and result.stdout.contains("  Size of v: 12\n")
+    expect result.stdout.contains("Exercise 2") and not result.stdout.contains("Exercise 3")
+  })
+}
+
+test "options out of range are refused" with scenarios {
+  with_tool(() => {
+    expect run_command("--level 4") == CommandResult {
+      exit_code: 2,
+      stderr: "padding-tutor: --level must be 1 to 3 (see --help)\n",
+    }
+
+    expect run_command("--rounds 0").exit_code == 2
   })
 }

@@ -1,0 +1,49 @@
+#!/usr/bin/env python3
+"""Has gcc take the built tutor's lessons, by compiling the C that the tutor prints."""
+import os
+import platform
+import re
+import shutil
+import subprocess
+import sys
+
+
+def compiler_answer(screen, flags):
+    """Answers the question at the end of the screen by compiling and running a program."""
+    exercise = screen[screen.rindex("== Exercise"):]
+    declaration = re.search(r"^    struct \{.*?^    \} v;", exercise, re.S | re.M).group()
+    question = exercise.splitlines()[-1]
+    if match := re.match(r"Offset of v\.(\S+) in v\?", question):
+        body = f'printf("%zu", offsetof(__typeof__(v), {match[1]}));'
+    elif match := re.match(r"Size of (\S+)\?", question):
+        body = f'printf("%zu", sizeof {match[1]});'
+    else:
+        body = "".join(re.findall(r"^    v\..*;$", exercise, re.M))
+        body += 'for (size_t i = 0; i < sizeof v; i++) printf("%02x ", ((unsigned char *)&v)[i]);'
+    source = f"#include <stddef.h>\nint printf(const char *, ...);\n{declaration}\nint main() {{ {body} }}"
+    command = ["gcc", "-Werror=overflow", *flags, "-x", "c", "-", "-o", "answer"]
+    subprocess.run(command, input=source.encode(), check=True)
+    return subprocess.check_output("./answer")
+
+
+def take_lesson(options, flags=()):
+    """Returns all that the tutor printed."""
+    command = [os.environ["PROGRAM"], *options.split()]
+    with subprocess.Popen(command, stdin=subprocess.PIPE, stdout=subprocess.PIPE, bufsize=0) as tutor:
+        screen = b""
+        while chunk := tutor.stdout.read(65536):
+            screen += chunk
+            if screen.endswith(b"? "):
+                tutor.stdin.write(compiler_answer(screen.decode(), flags) + b"\n")
+    assert tutor.returncode == 0, tutor.returncode
+    return screen.decode()
+
+
+if not shutil.which("gcc") or (sys.platform, platform.machine()) != ("linux", "x86_64"):
+    with open(os.environ["SKIP_FILE"], "w") as reason:
+        reason.write("it needs gcc on x86-64 Linux")
+    sys.exit(0)
+
+for level in (1, 2, 3):
+    lesson = take_lesson(f"--seed {level} --level {level} --rounds 40")
+    assert lesson.count("\nCorrect.") == 40, lesson
