@@ -24,10 +24,12 @@ pub data Part {
   c_type: CType,
 }
 
+pub fn CType.whole(self) -> Part { Part { name: "", route: [], c_type: self } }
+
 // Returns every member and element at any depth, each just before its own parts.
 pub fn CType.parts(self) -> List<Part> {
   var parts = List<Part>()
-  add_parts_of(Part { name: "", route: [], c_type: self }, edit parts)
+  add_parts_of(@whole(), edit parts)
   parts
 }
 

@@ -1,5 +1,6 @@
 // What the tutor says. Every line fits in 80 columns.
-import ./exercise { Answer, Exercise, Question }
+import ./drawing
+import ./exercise { Answer, Exercise, Question, Store }
 import ./notation
 import ./tutor { Verdict }
 
@@ -30,16 +31,12 @@ pub fn heading(number: Int, exercise: Exercise) -> Text {
 // Returns what has to be said before a question's prompt, which for most is nothing.
 pub fn introduction(question: Question) -> Text {
   :contents(stores) = question else return ""
-  assignments = stores.map(store => { "    v.{store.part.name} = 0x{Int(store.value).hex(2)};\n" })
+  "\n{assignments(stores)}\nGive every byte of v in hex, lowest address first (.. also means 00).\n"
+}
 
-  """
-
-    v starts as all zeros, and padding stays zero. Then:
-
-    {assignments.join("")}
-    Give every byte of v in hex, lowest address first (.. also means 00).
-
-    """
+fn assignments(stores: [Store]) -> Text {
+  lines = stores.map(store => "    v.{store.part.name} = 0x{Int(store.value).hex(2)};\n")
+  "v starts as all zeros, and padding stays zero. Then:\n\n{lines.join("")}"
 }
 
 pub fn prompt(question: Question) -> Text { "{label(question)}? " }
@@ -55,8 +52,8 @@ fn label(question: Question) -> Text {
 
 pub fn feedback(exercise: Exercise, given: [Answer], verdict: Verdict) -> Text {
   match verdict {
-    :correct => "\nCorrect.\n"
-    :wrong => "\nNot quite.\n{corrections(exercise, given)}"
+    :correct => "\nCorrect.\n\n{drawing.draw(exercise)}"
+    :wrong => "\nNot quite.\n{corrections(exercise, given)}\n{drawing.draw(exercise)}"
   }
 }
 
@@ -80,8 +77,10 @@ fn corrections(exercise: Exercise, given: [Answer]) -> Text {
 pub fn solution(exercise: Exercise) -> Text {
   var text = "\nSkipped. The answers are:\n"
   for at, correct in exercise.answers(:real) {
-    text.add("  {label(exercise.questions[at])}: {notation.show(correct)}\n")
+    question = exercise.questions[at]
+    if question is :contents(stores) { text.add("\n{assignments(stores)}\n") }
+    text.add("  {label(question)}: {notation.show(correct)}\n")
   }
 
-  text
+  "{text}\n{drawing.draw(exercise)}"
 }

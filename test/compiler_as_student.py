@@ -8,10 +8,14 @@ import subprocess
 import sys
 
 
+def declaration_in(exercise):
+    return re.search(r"^    struct \{.*?^    \} v;", exercise, re.S | re.M).group()
+
+
 def compiler_answer(screen, flags):
     """Answers the question at the end of the screen by compiling and running a program."""
     exercise = screen[screen.rindex("== Exercise"):]
-    declaration = re.search(r"^    struct \{.*?^    \} v;", exercise, re.S | re.M).group()
+    declaration = declaration_in(exercise)
     question = exercise.splitlines()[-1]
     if match := re.match(r"Offset of v\.(\S+) in v\?", question):
         body = f'printf("%zu", offsetof(__typeof__(v), {match[1]}));'
@@ -24,6 +28,17 @@ def compiler_answer(screen, flags):
     command = ["gcc", "-Werror=overflow", *flags, "-x", "c", "-", "-o", "answer"]
     subprocess.run(command, input=source.encode(), check=True)
     return subprocess.check_output("./answer")
+
+
+def check_drawing(exercise):
+    """Has the compiler confirm the offset, size and alignment in each row."""
+    source = f"#include <stddef.h>\n{declaration_in(exercise)}\n"
+    rows = re.findall(r"^ +([a-z](?:[.\[]\S+)?) +(\d+) +(\d+) +(\d)  ", exercise, re.M)
+    assert len(rows) >= 2, exercise
+    for name, offset, size, alignment in rows:
+        source += f"_Static_assert(offsetof(__typeof__(v), {name}) == {offset}"
+        source += f' && sizeof v.{name} == {size} && _Alignof(v.{name}) == {alignment}, "{name}");\n'
+    subprocess.run(["gcc", "-fsyntax-only", "-x", "c", "-"], input=source.encode(), check=True)
 
 
 def take_lesson(options, flags=()):
@@ -47,3 +62,5 @@ if not shutil.which("gcc") or (sys.platform, platform.machine()) != ("linux", "x
 for level in (1, 2, 3):
     lesson = take_lesson(f"--seed {level} --level {level} --rounds 40")
     assert lesson.count("\nCorrect.") == 40, lesson
+    for exercise in lesson.split("== Exercise")[1:]:
+        check_drawing(exercise)
