@@ -124,9 +124,17 @@ fn questions_about(record: CType, style: Style, edit rng: Rng) -> List<Question>
   questions
 }
 
-// Returns up to `count` of the parts, in their order.
+// Returns up to `count` of the parts, in their order. An array's elements are much alike, so a
+// second one is picked only if every other member has been.
 fn pick(parts: [Part], count: Size, edit rng: Rng) -> List<Part> {
-  rng.sample(parts, count).sorted_by(part => part.route)
+  var seen = Set<Text>(), fresh = List<Part>(), repeats = List<Part>()
+  for part in rng.sample(parts, parts.size) {
+    member = part.name.split('.').map(step => step.cut('[').0).join(".")
+    if seen.has(member) { repeats.push(part) } else { fresh.push(part) }
+    seen.add(member)
+  }
+
+  (fresh + repeats).first_items(count).sorted_by(part => part.route)
 }
 
 fn stores_to(parts: [Part], edit rng: Rng) -> List<Store> {

@@ -1,4 +1,5 @@
 import ./rules { Mistake }
+import ./samples { char, int, struct_of }
 
 fn exercises(level: Level, style: Style, count: Size) -> List<Exercise> {
   var rng = random.new(1)
@@ -47,4 +48,10 @@ test "every mistake gives a wrong answer to at least one exercise in twenty" {
   sample = exercises(2, :offsets, 100) + exercises(2, :bytes, 100)
   mistake = each(Mistake.all)
   expect sample.count(exercise => exercise.answers(:one(mistake)) != exercise.answers(:real)) >= 10
+}
+
+test "a long array doesn't crowd out the other members" (seed: Int) {
+  var rng = random.new(seed)
+  scalars = struct_of([char(), :array(char(), 9), int()]).parts().filter(part => part.name != "b")
+  expect pick(scalars, 3, edit rng).map(part => part.route[0]) == [0, 1, 2]
 }
