@@ -43,7 +43,7 @@ fn teach(options: Options) {
       continue
     }
 
-    io.write_stdout(wording.feedback(exercise, given, tutor.mark(exercise, given)))
+    io.write_stdout(wording.feedback(exercise, given, lesson.mark(exercise, given)))
   }
 }
 

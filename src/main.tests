@@ -9,7 +9,9 @@ fn typed_by(rules: Rules, seed: Int, level: Level, rounds: Int) -> Text {
   var lesson = Tutor.new(seed, level), typed = ""
   for _ in 0..rounds {
     exercise = lesson.next_exercise()
-    for answer in exercise.answers(rules) { typed.add("{notation.show(answer)}\n") }
+    given = exercise.answers(rules)
+    for answer in given { typed.add("{notation.show(answer)}\n") }
+    _ = lesson.mark(exercise, given)
   }
 
   typed
@@ -32,10 +34,18 @@ test "help and unreadable lines repeat the question, and aren't marked" with sce
   })
 }
 
-test "a wrong answer is corrected" with scenarios {
+test "a misunderstanding is named, with advice" with scenarios {
+  with_tool(() => {
+    output = run_command("--seed 2 --rounds 1", input: "2\n4\n12\n").stdout
+    expect output.contains("by:\n  * never aligning to more than 4\n\nOn x86-64, a long, a double")
+  })
+}
+
+test "a wrong answer that nothing explains is only corrected" with scenarios {
   with_tool(() => {
     output = run_command("--seed 1 --rounds 1", input: "99\n99\n99\n").stdout
     expect output.contains("  wrong  Size of v: 12, not 99\n") and not output.contains("Correct.")
+    expect output.contains("No misunderstanding that I know") and not output.contains("  * ")
   })
 }
 

@@ -33,3 +33,25 @@ pub fn Rules.has(self, mistake: Mistake) -> Bool {
     :two(first, second) => first == mistake or second == mistake
   }
 }
+
+pub fn Rules.mistakes(self) -> List<Mistake> {
+  match self {
+    :real => []
+    :one(only) => [only]
+    :two(first, second) => [first, second]
+  }
+}
+
+// Every mistake, and every two that don't contradict each other.
+pub const explanations: List<Rules> = list_explanations()
+
+fn list_explanations() -> List<Rules> {
+  var all = Mistake.all.map(mistake => Rules.one(mistake))
+  for at, first in Mistake.all {
+    for second in Mistake.all[at + 1..] {
+      if first.topic != second.topic { all.push(:two(first, second)) }
+    }
+  }
+
+  all
+}

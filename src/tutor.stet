@@ -2,12 +2,16 @@
 import random { Rng }
 import ./exercise { Answer, Exercise }
 import ./generator { Level, Style }
+import ./inquiry { Attempt, Inquiry }
+import ./rules { Rules }
 
-pub type Tutor { rng: Rng, level: Level, pub readonly exercises_set: Size = 0 }
+pub type Tutor { rng: Rng, level: Level, inquiry: Inquiry, pub readonly exercises_set: Size = 0 }
 
-pub type Verdict = correct | wrong
+pub type Verdict = correct | explained(suspects: List<Rules>, exercises_covered: Size) | unexplained
 
-pub fn Tutor.new(seed: Int, level: Level) -> Tutor { Tutor { rng: random.new(seed), level } }
+pub fn Tutor.new(seed: Int, level: Level) -> Tutor {
+  Tutor { rng: random.new(seed), level, inquiry: Inquiry.new() }
+}
 
 pub fn Tutor.next_exercise(edit self) -> Exercise {
   style: Style = if @exercises_set % 2 == 0 { :offsets } else { :bytes }
@@ -15,6 +19,13 @@ pub fn Tutor.next_exercise(edit self) -> Exercise {
   generator.generate(edit @rng, @level, style)
 }
 
-pub fn mark(exercise: Exercise, given: [Answer]) -> Verdict {
-  if exercise.answers(:real) == given { :correct } else { :wrong }
+pub fn Tutor.mark(edit self, exercise: Exercise, given: [Answer]) -> Verdict {
+  if exercise.answers(:real) == given {
+    @inquiry = Inquiry.new()
+    return :correct
+  }
+
+  @inquiry.consider(Attempt { exercise, given })
+  suspects = @inquiry.suspects()
+  if suspects.is_empty() { :unexplained } else { :explained(suspects, @inquiry.evidence.size) }
 }

@@ -2,6 +2,7 @@
 import ./drawing
 import ./exercise { Answer, Exercise, Question, Store }
 import ./notation
+import ./rules { Mistake, Rules }
 import ./tutor { Verdict }
 
 pub fn greeting(seed: Int) -> Text {
@@ -51,10 +52,57 @@ fn label(question: Question) -> Text {
 }
 
 pub fn feedback(exercise: Exercise, given: [Answer], verdict: Verdict) -> Text {
-  match verdict {
-    :correct => "\nCorrect.\n\n{drawing.draw(exercise)}"
-    :wrong => "\nNot quite.\n{corrections(exercise, given)}\n{drawing.draw(exercise)}"
+  chart = drawing.draw(exercise)
+  conclusion = match verdict {
+    :correct => return "\nCorrect.\n\n{chart}"
+    :explained(suspects, exercises_covered) => diagnosis(suspects, exercises_covered)
+    :unexplained => "No misunderstanding that I know gives exactly those answers. It may be a slip,\nso compare your working with the drawing.\n"
   }
+
+  "\nNot quite.\n{corrections(exercise, given)}\n{chart}\n{conclusion}"
+}
+
+// Advice waits until one explanation is left, so that it's about the student's own mistake.
+fn diagnosis(suspects: [Rules], exercises_covered: Size) -> Text {
+  answers = if exercises_covered == 1 {
+    "Your answers"
+  } else {
+    "Your answers to {exercises_covered} exercises"
+  }
+
+  [only] = suspects
+    else return "{answers} are exactly what you'd get by any one of these:\n{bullets(suspects)}"
+
+  advice_lines = only.mistakes().map(mistake => "{advice(mistake)}\n")
+  "{answers} are exactly what you'd get by:\n{bullets(suspects)}\n{advice_lines.join("")}"
+}
+
+fn bullets(explanations: [Rules]) -> Text {
+  explanations
+    .map(rules => {
+      "  * {rules.mistakes().map(mistake => mistake.title).join("\n    together with ")}\n"
+    })
+    .join("")
+}
+
+table advice(mistake: Mistake) -> Str {
+  :no_padding          => "Each member starts at a multiple of its alignment, even if that leaves a gap."
+  :word_slots          => "A member only needs a multiple of its own alignment, so small ones share a word."
+  :widest_for_all      => "The widest member aligns the whole record. Each member keeps its own alignment."
+  :aligned_to_four     => "On x86-64, a long, a double and a pointer are each aligned to 8."
+  :aligned_to_size     => "However large an array or record is, it's aligned like its widest scalar."
+  :aligned_as_first    => "A record is aligned like its most aligned member, wherever that member is."
+  :no_trailing_padding => "A record's size is rounded up to its alignment, so arrays of it stay aligned."
+  :rounded_to_eight    => "A record's size is only rounded up to its own alignment, which may be under 8."
+  :union_as_struct     => "A union's members share their bytes. All of them start where the union does."
+  :reordered           => "C keeps a struct's members in the order that they're declared."
+  :four_byte_words     => "On x86-64 Linux, a long and a pointer each take 8 bytes."
+  :inner_offsets       => "For an offset in v, add the offset of each record that the member is inside."
+  :big_endian          => "x86-64 is little-endian: an integer's least significant byte comes first."
+  :record_reversed     => "Little-endian reverses the bytes within each integer. Members stay in place."
+  :listed_backward     => "Start at offset 0, with the first member's least significant byte."
+  :array_reversed      => "Element 0 has the lowest address. Only the bytes within an element are reversed."
+  :digits_reversed     => "Byte order moves whole bytes, which are pairs of digits: 0x1234 is 34 12."
 }
 
 fn corrections(exercise: Exercise, given: [Answer]) -> Text {

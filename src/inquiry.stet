@@ -1,0 +1,30 @@
+// Narrows down which misunderstandings explain a run of wrong answers.
+import ./exercise { Answer, Exercise }
+import ./rules { Rules, explanations }
+
+pub data Attempt { exercise: Exercise, given: List<Answer> }
+
+// `candidates` are the explanations that reproduce every answer in the evidence, right or wrong.
+pub type Inquiry { pub readonly evidence: List<Attempt>, pub readonly candidates: List<Rules> }
+
+pub fn Inquiry.new() -> Inquiry { Inquiry { evidence: [], candidates: explanations } }
+
+// If nothing explains both this attempt and the earlier ones, the student has changed their mind
+// or slipped, so the inquiry starts again from this attempt.
+pub fn Inquiry.consider(edit self, take attempt: Attempt) {
+  fitting = explanations.filter(rules => attempt.exercise.answers(rules) == attempt.given)
+  consistent = fitting.filter(rules => @candidates.has(rules))
+  self = if consistent.is_empty() {
+    Inquiry { evidence: [attempt], candidates: fitting }
+  } else {
+    Inquiry { evidence: @evidence + [attempt], candidates: consistent }
+  }
+}
+
+// Returns the explanations worth naming. Two mistakes are only suspected if one isn't enough,
+// since almost any mistake can be paired with another that the evidence doesn't touch.
+pub fn Inquiry.suspects(self) -> List<Rules> {
+  if @evidence.is_empty() { return [] }
+  singles = @candidates.filter(rules => rules is :one(_))
+  if singles.is_empty() { @candidates } else { singles }
+}
