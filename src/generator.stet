@@ -5,12 +5,17 @@ import ./exercise { Exercise, Question, Store }
 import ./layout { lay_out }
 
 // Level 1 has scalars and arrays, 2 adds nested structs and unions, and 3 nests them more deeply.
-pub type Level = Int where 1 <= it <= 3
+pub type Level = Int where 1 <= it <= top_level
+pub const top_level = 3
 
 // A record has to fit in a drawing, and one whose bytes are asked for has to be quick to type.
 pub table Style | max_size: Int {
   offsets       | 48
   bytes         | 16
+}
+
+pub fn Style.other(self) -> Style {
+  if self is :offsets { :bytes } else { :offsets }
 }
 
 const max_stores = 4

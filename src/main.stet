@@ -35,8 +35,9 @@ fn teach(options: Options) {
   var lesson = Tutor.new(seed, options.level), input = io.stdin()
   io.write_stdout(wording.greeting(seed))
   while options.rounds != lesson.exercises_set {
-    exercise = lesson.next_exercise()
-    io.write_stdout(wording.heading(lesson.exercises_set, exercise))
+    probe = lesson.next_exercise()
+    exercise = probe.exercise
+    io.write_stdout(wording.heading(lesson.exercises_set, probe))
     given = ask_all(exercise, edit input) catch Interruption(interruption) {
       if interruption is :quit { break }
       io.write_stdout(wording.solution(exercise))

@@ -8,7 +8,7 @@ fn with_tool(scene: fn()) { scenarios.run(main, autostart: false, scene) }
 fn typed_by(rules: Rules, seed: Int, level: Level, rounds: Int) -> Text {
   var lesson = Tutor.new(seed, level), typed = ""
   for _ in 0..rounds {
-    exercise = lesson.next_exercise()
+    exercise = lesson.next_exercise().exercise
     given = exercise.answers(rules)
     for answer in given { typed.add("{notation.show(answer)}\n") }
     _ = lesson.mark(exercise, given)

@@ -3,6 +3,7 @@ import random { Rng }
 import ./exercise { Answer, Exercise }
 import ./generator { Level, Style }
 import ./inquiry { Attempt, Inquiry }
+import ./probe { Probe }
 import ./rules { Rules }
 
 pub type Tutor { rng: Rng, level: Level, inquiry: Inquiry, pub readonly exercises_set: Size = 0 }
@@ -13,10 +14,11 @@ pub fn Tutor.new(seed: Int, level: Level) -> Tutor {
   Tutor { rng: random.new(seed), level, inquiry: Inquiry.new() }
 }
 
-pub fn Tutor.next_exercise(edit self) -> Exercise {
+// With no suspects, any exercise separates them, so this is an ordinary one.
+pub fn Tutor.next_exercise(edit self) -> Probe {
   style: Style = if @exercises_set % 2 == 0 { :offsets } else { :bytes }
   @exercises_set += 1
-  generator.generate(edit @rng, @level, style)
+  probe.search(@inquiry.suspects(), @level, style, edit @rng)
 }
 
 pub fn Tutor.mark(edit self, exercise: Exercise, given: [Answer]) -> Verdict {

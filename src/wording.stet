@@ -2,6 +2,7 @@
 import ./drawing
 import ./exercise { Answer, Exercise, Question, Store }
 import ./notation
+import ./probe { Probe }
 import ./rules { Mistake, Rules }
 import ./tutor { Verdict }
 
@@ -25,8 +26,17 @@ pub const help = """
 
   """
 
-pub fn heading(number: Int, exercise: Exercise) -> Text {
-  "\n{"== Exercise {number} ".pad_end(72, '=')}\n\n{exercise.record.declare("v", "    ")}\n\n"
+pub fn heading(number: Int, probe: Probe) -> Text {
+  title = "== Exercise {number} ".pad_end(78, '=')
+  "\n{title}\n{purpose(probe.told_apart)}\n{probe.exercise.record.declare("v", "    ")}\n\n"
+}
+
+fn purpose(told_apart: [Rules]) -> Text {
+  match told_apart.size {
+    0 => ""
+    1 => "This one is chosen because you'd get it wrong by:\n{bullets(told_apart)}"
+    else => "This one is chosen to tell these apart:\n{bullets(told_apart)}"
+  }
 }
 
 // Returns what has to be said before a question's prompt, which for most is nothing.
