@@ -12,7 +12,7 @@ type Rounds = Int where it >= 1
 
 // Sets exercises on how C lays out records in memory, and explains wrong answers.
 data Options {
-  level: Level = 1,  // 1 has arrays, 2 adds nested structs and unions, 3 nests deeper
+  level: Level = 1,  // start here: 2 adds nesting and unions
   rounds: Rounds?,   // stop after this many exercises
   seed: Int?,        // repeat the lesson that had this seed
 }
@@ -37,7 +37,7 @@ fn teach(options: Options) {
   while options.rounds != lesson.exercises_set {
     probe = lesson.next_exercise()
     exercise = probe.exercise
-    io.write_stdout(wording.heading(lesson.exercises_set, probe))
+    io.write_stdout(wording.heading(lesson.exercises_set, lesson.progress.level, probe))
     given = ask_all(exercise, edit input) catch Interruption(interruption) {
       if interruption is :quit { break }
       io.write_stdout(wording.solution(exercise))
@@ -46,6 +46,8 @@ fn teach(options: Options) {
 
     io.write_stdout(wording.feedback(exercise, given, lesson.mark(exercise, given)))
   }
+
+  io.write_stdout(wording.summary(lesson.progress))
 }
 
 fn ask_all(exercise: Exercise, edit input: io.Reader) -> List<Answer> {

@@ -1,6 +1,6 @@
 // These tests run the real main on a simulated machine.
 import server/scenarios { CommandResult, run_command }
-import ./rules { Rules }
+import ./rules { Rules, explanations }
 
 fn with_tool(scene: fn()) { scenarios.run(main, autostart: false, scene) }
 
@@ -15,6 +15,15 @@ fn typed_by(rules: Rules, seed: Int, level: Level, rounds: Int) -> Text {
   }
 
   typed
+}
+
+fn names_in(screen: Str) -> List<Text> {
+  lines = screen.replace("\n    together with ", " + ")
+  lines.lines().filter_map(line => line.strip_prefix("  * ").map(name => "{name}"))
+}
+
+fn names_of(named: [Rules]) -> List<Text> {
+  named.map(rules => rules.mistakes().map(mistake => mistake.title).join(" + "))
 }
 
 test "correct answers are accepted" (seed: u16, level: Level) with scenarios {
@@ -55,6 +64,55 @@ test "skip shows the answers, and quit or the end of the input ends the lesson" 
     result = run_command("--seed 1", input: "skip\n{ending}")
     expect result.exit_code == 0 and result.stdout.contains("  Size of v: 12\n")
     expect result.stdout.contains("Exercise 2") and not result.stdout.contains("Exercise 3")
+  })
+}
+
+test "too many bytes are wrapped below the correct ones" with scenarios {
+  with_tool(() => {
+    output = run_command("--seed 1", input: "skip\n0\n0\n{"11".repeat(16)}2233\n").stdout
+    expect output.contains(
+      "\n                 not {"11 ".repeat(15)}11\n                     22 33\n"
+    )
+  })
+}
+
+test "the lesson ends with a score and what to review" with scenarios {
+  input = typed_by(:one(:no_padding), 1, 1, 3)
+  with_tool(() => {
+    output = run_command("--seed 1", input: input).stdout
+    expect output.ends_with("""
+      You got 0 of 3 exercises right.
+
+      To review, from 3 exercises:
+        * leaving out all padding
+      Each member starts at a multiple of its alignment, even if that leaves a gap.
+
+      """)
+  })
+}
+
+test "the screen names just what the tutor decided, within 80 columns" (
+  seed: u16,
+  level: Level,
+  choice: u16,
+) with scenarios {
+  student = explanations[choice % explanations.size]
+  var lesson = Tutor.new(seed, level)
+  with_tool(() => {
+    output = run_command(
+      "--seed {seed} --level {level} --rounds 4",
+      input: typed_by(student, seed, level, 4),
+    ).stdout
+
+    // A line that echoes the student's bytes is as long as they made it.
+    expect output.lines().all(line => line.char_count() <= 80 or line.starts_with("Bytes of v? "))
+    for page in output.cut_text("\nYou got").0.split_text("== Exercise").list()[1..] {
+      probe = lesson.next_exercise()
+      verdict = lesson.mark(probe.exercise, probe.exercise.answers(student))
+      (before, some(after)) = page.cut_text("    struct \{") else panic("expected a record")
+      expect names_in(before) == names_of(probe.told_apart)
+      expect names_in(after) == names_of(if verdict is :explained(named, _) { named } else { [] })
+    }
   })
 }
 

@@ -1,8 +1,10 @@
 // What the tutor says. Every line fits in 80 columns.
 import ./drawing
 import ./exercise { Answer, Exercise, Question, Store }
+import ./generator { Level }
 import ./notation
 import ./probe { Probe }
+import ./progress { Progress }
 import ./rules { Mistake, Rules }
 import ./tutor { Verdict }
 
@@ -26,8 +28,8 @@ pub const help = """
 
   """
 
-pub fn heading(number: Int, probe: Probe) -> Text {
-  title = "== Exercise {number} ".pad_end(78, '=')
+pub fn heading(number: Int, level: Level, probe: Probe) -> Text {
+  title = "== Exercise {number} (level {level}) ".pad_end(78, '=')
   "\n{title}\n{purpose(probe.told_apart)}\n{probe.exercise.record.declare("v", "    ")}\n\n"
 }
 
@@ -61,12 +63,18 @@ fn label(question: Question) -> Text {
   }
 }
 
+const unexplained = """
+  No misunderstanding that I know gives exactly those answers. It may be a slip,
+  so compare your working with the drawing.
+
+  """
+
 pub fn feedback(exercise: Exercise, given: [Answer], verdict: Verdict) -> Text {
   chart = drawing.draw(exercise)
   conclusion = match verdict {
     :correct => return "\nCorrect.\n\n{chart}"
     :explained(suspects, exercises_covered) => diagnosis(suspects, exercises_covered)
-    :unexplained => "No misunderstanding that I know gives exactly those answers. It may be a slip,\nso compare your working with the drawing.\n"
+    :unexplained => unexplained
   }
 
   "\nNot quite.\n{corrections(exercise, given)}\n{chart}\n{conclusion}"
@@ -118,14 +126,15 @@ table advice(mistake: Mistake) -> Str {
 fn corrections(exercise: Exercise, given: [Answer]) -> Text {
   var text = ""
   for at, correct in exercise.answers(:real) {
-    question = label(exercise.questions[at])
-    (expected, said) = (notation.show(correct), notation.show(given[at]))
+    statement = "{label(exercise.questions[at])}: {notation.show(correct)}"
     if correct == given[at] {
-      text.add("  right  {question}: {expected}\n")
-    } else if correct is :number(_) {
-      text.add("  wrong  {question}: {expected}, not {said}\n")
+      text.add("  right  {statement}\n")
+    } else if given[at] is :bytes(bytes) {
+      // The student's bytes line up below the correct ones, and may need more than one line.
+      rows = bytes.chunks(16).map(row => notation.show(:bytes(row)))
+      text.add("  wrong  {statement}\n{" ".repeat(17)}not {rows.join("\n{" ".repeat(21)}")}\n")
     } else {
-      text.add("  wrong  {question}: {expected}\n{"not".pad_start(question.size + 10)} {said}\n")
+      text.add("  wrong  {statement}, not {notation.show(given[at])}\n")
     }
   }
 
@@ -141,4 +150,15 @@ pub fn solution(exercise: Exercise) -> Text {
   }
 
   "{text}\n{drawing.draw(exercise)}"
+}
+
+pub fn summary(progress: Progress) -> Text {
+  if progress.answered == 0 { return "" }
+  var text = "\nYou got {progress.correct} of {progress.answered.with_noun("exercise", "exercises")} right.\n"
+  for rules, count in progress.findings {
+    text.add("\nTo review, from {count.with_noun("exercise", "exercises")}:\n{bullets([rules])}")
+    for mistake in rules.mistakes() { text.add("{advice(mistake)}\n") }
+  }
+
+  text
 }
