@@ -64,3 +64,14 @@ for level in (1, 2, 3):
     assert lesson.count("\nCorrect.") == 40, lesson
     for exercise in lesson.split("== Exercise")[1:]:
         check_drawing(exercise)
+
+# With these flags, gcc really does follow one of the mistaken rules.
+for flag, misunderstanding in [
+    ("-fpack-struct", "leaving out all padding"),
+    ("-fpack-struct=4", "never aligning to more than 4"),
+    ("-fsso-struct=big-endian", "putting the most significant byte first"),
+]:
+    lesson = take_lesson("--seed 4 --level 2 --rounds 12", [flag, "-Wno-scalar-storage-order"])
+    assert "No misunderstanding" not in lesson, lesson
+    review = lesson[lesson.index("You got"):]
+    assert re.findall(r"  \* (.*)", review) == [misunderstanding], lesson
