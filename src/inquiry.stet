@@ -6,6 +6,9 @@ pub data Attempt { exercise: Exercise, given: List<Answer> }
 
 // `candidates` are the explanations that reproduce every answer in the evidence, right or wrong.
 pub type Inquiry { pub readonly evidence: List<Attempt>, pub readonly candidates: List<Rules> }
+  claim every rules in @candidates {
+    every attempt in @evidence { attempt.exercise.answers(rules) == attempt.given }
+  }
 
 pub fn Inquiry.new() -> Inquiry { Inquiry { evidence: [], candidates: explanations } }
 

@@ -6,12 +6,31 @@ import ./rules { Rules }
 
 // On this exercise, each of `told_apart` gives wrong answers, and no two give the same ones.
 pub type Probe { pub readonly exercise: Exercise, pub readonly told_apart: List<Rules> }
+  claim every rules in @told_apart { @exercise.answers(rules) != @exercise.answers(:real) }
+  claim every i in 0..@told_apart.size {
+    every j in 0..i {
+      @exercise.answers(@told_apart[i]) != @exercise.answers(@told_apart[j])
+    }
+  }
 
 // Of suspects that answer alike, only the first is kept.
 pub fn Probe.new(take exercise: Exercise, suspects: [Rules]) -> Probe {
+  claim every kept in result.told_apart { suspects.has(kept) }
+
+  // A suspect is only left out if its answers are correct, or are those of one that's kept.
+  claim every suspect in suspects {
+    result.exercise.answers(suspect) == result.exercise.answers(:real)
+      or any kept in result.told_apart {
+        result.exercise.answers(kept) == result.exercise.answers(suspect)
+      }
+  }
+
   var seen: List<List<Answer>> = [exercise.answers(:real)]
   var told_apart = List<Rules>()
   for suspect in suspects {
+    invariant seen.size == told_apart.size + 1 and seen[0] == exercise.answers(:real)
+    invariant every at, kept in told_apart { seen[at + 1] == exercise.answers(kept) }
+
     answers = exercise.answers(suspect)
     if not seen.has(answers) {
       seen.push(answers)
@@ -27,6 +46,8 @@ const tries_per_kind = 200
 // Returns the first exercise found that separates all the suspects, or else the one that separates
 // the most. It prefers the given style, and only goes above the student's level to do better.
 pub fn search(suspects: [Rules], level: Level, style: Style, edit rng: Rng) -> Probe {
+  claim every kept in result.told_apart { suspects.has(kept) }
+
   var best = Probe(generator.generate(edit rng, level, style), suspects)
   for trial_level in level..=generator.top_level {
     for trial_style in [style, style.other()] {

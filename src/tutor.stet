@@ -5,7 +5,7 @@ import ./generator { Level, Style }
 import ./inquiry { Attempt, Inquiry }
 import ./probe { Probe }
 import ./progress { Progress }
-import ./rules { Rules }
+import ./rules { Rules, explanations }
 
 pub type Tutor {
   rng: Rng,
@@ -22,12 +22,35 @@ pub fn Tutor.new(seed: Int, level: Level) -> Tutor {
 
 // With no suspects, any exercise separates them, so this is an ordinary one.
 pub fn Tutor.next_exercise(edit self) -> Probe {
+  // The exercise is only said to be about explanations that are still suspected.
+  claim every rules in result.told_apart { (old @inquiry).suspects().has(rules) }
+
   style: Style = if @exercises_set % 2 == 0 { :offsets } else { :bytes }
   @exercises_set += 1
   probe.search(@inquiry.suspects(), @progress.level, style, edit @rng)
 }
 
 pub fn Tutor.mark(edit self, exercise: Exercise, given: [Answer]) -> Verdict {
+  // A correct answer is always accepted, and no other is.
+  claim (result is :correct) == (given == exercise.answers(:real))
+
+  // A misunderstanding is named only if applying it reproduces the answers exactly.
+  claim if result is :explained(suspects, _) {
+    suspects.size > 0 and every rules in suspects { exercise.answers(rules) == given }
+  }
+
+  // That holds for each of the exercises that the explanation is said to cover.
+  claim if result is :explained(suspects, exercises_covered) {
+    exercises_covered == @inquiry.evidence.size and every rules in suspects {
+      every attempt in @inquiry.evidence { attempt.exercise.answers(rules) == attempt.given }
+    }
+  }
+
+  // Nobody is told that nothing explains their answers when something does.
+  claim if result is :unexplained {
+    every rules in explanations { exercise.answers(rules) != given }
+  }
+
   if exercise.answers(:real) == given {
     @inquiry = Inquiry.new()
     @progress.add_correct()
