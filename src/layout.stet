@@ -1,4 +1,5 @@
 // Works out where each part of a C type is in memory, under the real rules or mistaken ones.
+import ./abi
 import ./c_types { CType, Kind }
 import ./rules { Rules }
 
@@ -14,6 +15,8 @@ pub data Placed { offset: Size, layout: Layout }
 pub data Span { offset: Size, size: Size, alignment: Alignment }
 
 pub fn lay_out(c_type: CType, rules: Rules) -> Layout {
+  claim if rules is :real { abi.is_abi_layout(c_type, result) }
+
   match c_type {
     :scalar(scalar) => {
       size = if rules.has(:four_byte_words) and scalar is :long | :pointer {
@@ -39,10 +42,30 @@ pub fn lay_out(c_type: CType, rules: Rules) -> Layout {
 }
 
 fn arrange(kind: Kind, members: [Layout], rules: Rules) -> Layout {
+  claim result.inside is :members(all)
+    and all.size == members.size
+    and every at in 0..members.size { all[at].layout == members[at] }
+  claim if rules is :real and result.inside is :members(all) {
+    abi.has_abi_offsets(kind, all)
+      and abi.has_abi_alignment(all, result.alignment)
+      and abi.has_abi_size(all, result.alignment, result.size)
+  }
+
   overlaps = kind is :union and not rules.has(:union_as_struct)
   var placed = members.map(member => Placed { offset: 0, layout: member })
   var end: Size = 0
-  for at in placing_order(members, rules) {
+  for done, at in placing_order(members, rules) {
+    invariant placed.size == members.size
+    invariant every i in 0..members.size { placed[i].layout == members[i] }
+    invariant if rules is :real {
+      abi.has_abi_offsets(kind, placed[..done])
+        and (every i in 0..done { abi.end_of(placed[i]) <= end })
+        and (end == 0 or any i in 0..done { abi.end_of(placed[i]) == end })
+        and if kind is :struct {
+          end == if done == 0 { 0 } else { abi.end_of(placed[done - 1]) }
+        }
+    }
+
     offset = if overlaps { 0 } else { end.round_up(member_alignment(members, at, rules)) }
     placed[at].offset = offset
     end = max(end, offset + members[at].size)
@@ -53,6 +76,10 @@ fn arrange(kind: Kind, members: [Layout], rules: Rules) -> Layout {
 }
 
 fn placing_order(members: [Layout], rules: Rules) -> List<Int> {
+  claim if rules is :real {
+    result.size == members.size and every at in 0..members.size { result[at] == at }
+  }
+
   var order = List.filled_by(members.size, at => at)
   if rules.has(:reordered) { order.sort_by(at => -members[at].alignment) }
   order
@@ -76,6 +103,11 @@ table alignment_of_scalar_holding(size: Size) -> Alignment {
 }
 
 fn record_alignment(members: [Layout], rules: Rules) -> Alignment {
+  claim if rules is :real {
+    (every member in members { member.alignment <= result })
+      and (result == 1 or any member in members { member.alignment == result })
+  }
+
   if rules.has(:aligned_as_first) and members.first() is some(first) { return first.alignment }
   var alignment: Alignment = 1
   for at in 0..members.size {
