@@ -17,10 +17,11 @@ pub fn Inquiry.new() -> Inquiry { Inquiry { evidence: [], candidates: explanatio
 pub fn Inquiry.consider(edit self, take attempt: Attempt) {
   fitting = explanations.filter(rules => attempt.exercise.answers(rules) == attempt.given)
   consistent = fitting.filter(rules => @candidates.has(rules))
-  self = if consistent.is_empty() {
-    Inquiry { evidence: [attempt], candidates: fitting }
+  if consistent.is_empty() {
+    self = Inquiry { evidence: [attempt], candidates: fitting }
   } else {
-    Inquiry { evidence: @evidence + [attempt], candidates: consistent }
+    @candidates = consistent
+    @evidence.push(attempt)
   }
 }
 

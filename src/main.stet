@@ -26,7 +26,11 @@ type Interruption = skipped | quit
 
 fn main() -> u8 {
   options = cli.read<Options>("padding-tutor") catch e { return cli.report(e) }
-  teach(options) catch e { return io.report(1, "padding-tutor: {e}") }
+  teach(options) catch e {
+    if e.reason is :closed { return 141 }  // As after `| head`, which needs no message.
+    return io.report(1, "padding-tutor: {e}")
+  }
+
   0
 }
 
