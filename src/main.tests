@@ -50,6 +50,18 @@ test "a misunderstanding is named, with advice" with scenarios {
   })
 }
 
+test "the README's lesson: two explanations fit, and the next exercise decides" with scenarios {
+  both = "  * aligning a record like its first member\n  * forgetting trailing padding\n"
+  with_tool(() => {
+    output = run_command("--seed 5", input: "8\n16\n17\n4\n9\n5a 4b .. .. 4a 51 46 53 1a\n").stdout
+    expect output.contains("by any one of these:\n{both}")
+    expect output.contains("chosen to tell these apart:\n{both}")
+    expect output.contains(
+      "2 exercises are exactly what you'd get by:\n  * forgetting trailing padding\n"
+    )
+  })
+}
+
 test "a wrong answer that nothing explains is only corrected" with scenarios {
   with_tool(() => {
     output = run_command("--seed 1 --rounds 1", input: "99\n99\n99\n").stdout
