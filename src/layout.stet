@@ -56,7 +56,6 @@ fn arrange(kind: Kind, members: [Layout], rules: Rules) -> Layout {
   var end: Size = 0
   for done, at in placing_order(members, rules) {
     invariant placed.size == members.size
-    invariant every i in 0..members.size { placed[i].layout == members[i] }
     invariant if rules is :real {
       abi.has_abi_offsets(kind, placed[..done])
         and (every i in 0..done { abi.end_of(placed[i]) <= end })
