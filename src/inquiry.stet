@@ -15,6 +15,9 @@ pub fn Inquiry.new() -> Inquiry { Inquiry { evidence: [], candidates: explanatio
 // If nothing explains both this attempt and the earlier ones, the student has changed their mind
 // or slipped, so the inquiry starts again from this attempt.
 pub fn Inquiry.consider(edit self, take attempt: Attempt) {
+  // The evidence holds nothing but the student's own attempts.
+  claim @evidence == [old attempt] or @evidence == old @evidence + [old attempt]
+
   fitting = explanations.filter(rules => attempt.exercise.answers(rules) == attempt.given)
   consistent = fitting.filter(rules => @candidates.has(rules))
   if consistent.is_empty() {
