@@ -50,6 +50,22 @@ test "a misunderstanding is named, with advice" with scenarios {
   })
 }
 
+test "aligning by whole size is named in words that put a 6-byte array at 8" with scenarios {
+  name = "  * aligning by whole size (3 or 4 bytes to 4, any larger to 8)\n"
+  advice = "However large an array or record is, it's aligned like its widest scalar.\n"
+  with_tool(() => {
+    alone = run_command("--seed 1 --rounds 1", input: "10\n14\n16\n").stdout
+    expect alone.contains("exactly what you'd get by:\n{name}\n{advice}")
+    expect alone.ends_with("To review, from 1 exercise:\n{name}{advice}")
+
+    paired = run_command("--seed 1 --rounds 1", input: "10\n14\n15\n").stdout
+    expect paired.count("{name}    together with forgetting trailing padding\n") == 2
+
+    at_six = run_command("--seed 1 --rounds 1", input: "8\n12\n18\n").stdout
+    expect at_six.contains("No misunderstanding that I know") and not at_six.contains("  * ")
+  })
+}
+
 test "the README's lesson: two explanations fit, and the next exercise decides" with scenarios {
   both = "  * aligning a record like its first member\n  * forgetting trailing padding\n"
   with_tool(() => {
