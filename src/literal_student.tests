@@ -1,0 +1,132 @@
+// A student who knows only what `help` says, and does just what a misunderstanding's printed name
+// says on top of that. It's written from those words, so it calls none of the code that it checks.
+// Words that it doesn't know change nothing, so a name that's reworded has to be read afresh here.
+import codec
+import ./c_types { CType, Kind, Member }
+import ./exercise { Answer, Exercise, Store }
+
+type Student { lines: List<Text> }
+
+// `name` is one explanation, as the tutor prints it.
+pub fn work_by_the_words(exercise: Exercise, name: Str) -> List<Answer> {
+  lines = name.lines().map(line => "{line.trim().trim_prefix("* ").trim_prefix("together with ")}")
+  student = Student { lines }
+  exercise.questions.map(question => match question {
+    :offset_of(part) => Answer.number(student.offset(exercise.record, part.route, :asked))
+    :size_of(part) => Answer.number(student.size(part.c_type))
+    :total_size => Answer.number(student.size(exercise.record))
+    :contents(stores) => Answer.bytes(student.bytes(exercise.record, stores))
+  })
+}
+
+fn Student.is_told(self, words: Str) -> Bool { @lines.any(line => line == words) }
+
+fn Student.size(self, c_type: CType) -> Int {
+  match c_type {
+    :scalar(:char) => 1
+    :scalar(:short) => 2
+    :scalar(:int | :float) => 4
+    :scalar(:long | :pointer) if @is_told("giving longs and pointers 4 bytes") => 4
+    :scalar(_) => 8
+    :array(element, length) => @size(element) * length
+    :record(kind, members) => {
+      var end = 0
+      for at, start in @starts(kind, members) { end = max(end, start + @size(members[at].c_type)) }
+      if @is_told("rounding every record's size up to 8") { return end.round_up(8) }
+      if @is_told("forgetting trailing padding") { return end }
+      if @is_told("leaving out all padding") { return end }
+      end.round_up(@alignment(c_type))
+    }
+  }
+}
+
+fn Student.alignment(self, c_type: CType) -> Int {
+  match c_type {
+    :scalar(_) if @is_told("never aligning to more than 4") => min(@size(c_type), 4)
+    :scalar(_) => @size(c_type)
+    :array(element, _) => @alignment(element)
+    :record(_, members) => {
+      alignments = members.map(member => @alignment_among(members, member.c_type))
+      if @is_told("aligning a record like its first member") { return alignments[0] }
+      alignments.max() else panic("expected a member")
+    }
+  }
+}
+
+fn Student.alignment_among(self, members: [Member], c_type: CType) -> Int {
+  if @is_told("aligning every member like the widest one") {
+    widest = members.max_by(member => @size(member.c_type)) else panic("expected a member")
+    return @alignment(widest.c_type)
+  }
+
+  if @is_told("aligning an array or record by its whole size") { return @size(c_type) }
+  @alignment(c_type)
+}
+
+// Returns the offset of each member in its record.
+fn Student.starts(self, kind: Kind, members: [Member]) -> List<Int> {
+  var starts = List.filled(members.size, 0), free = 0
+  if kind is :union and not @is_told("laying out a union like a struct") { return starts }
+  for at in @order(members) {
+    if @is_told("starting every member at a multiple of 8") { free = free.round_up(8) }
+    if not @is_told("leaving out all padding") {
+      free = free.round_up(@alignment_among(members, members[at].c_type))
+    }
+
+    starts[at] = free
+    free += @size(members[at].c_type)
+  }
+
+  starts
+}
+
+fn Student.order(self, members: [Member]) -> List<Int> {
+  declared = List.filled_by(members.size, at => at)
+  if not @is_told("moving the most aligned members to the front") { return declared }
+  alignments = members.map(member => @alignment_among(members, member.c_type))
+  declared.sorted_by(at => alignments.max() != alignments[at])
+}
+
+// Why a part's offset is wanted.
+type Purpose = asked | assigned
+
+fn Student.offset(self, record: CType, route: [Size], purpose: Purpose) -> Int {
+  from_inner = purpose is :asked and @is_told("measuring offsets from the inner record")
+  from_end = @is_told("reversing an array's elements")
+  var offset = 0
+  for depth, step in route {
+    match record.follow(route[..depth]) {
+      :scalar(_) => panic("a route can't enter a scalar")
+      :array(element, length) => {
+        offset += @size(element) * if from_end { length - 1 - step } else { step }
+      }
+      :record(kind, members) => {
+        if from_inner { offset = 0 }
+        offset += @starts(kind, members)[step]
+      }
+    }
+  }
+
+  offset
+}
+
+fn Student.bytes(self, record: CType, stores: [Store]) -> List<u8> {
+  var memory = List.filled(@size(record), u8(0))
+  for store in stores {
+    start = @offset(record, store.part.route, :assigned)
+    for at, byte in @integer_bytes(store) { memory[start + at] = byte }
+  }
+
+  if @is_told("reversing the whole record's bytes") { memory.reverse() }
+  if @is_told("listing bytes from the highest address down") { memory.reverse() }
+  memory
+}
+
+fn Student.integer_bytes(self, store: Store) -> List<u8> {
+  digits = Int(store.value).hex(2 * @size(store.part.c_type))
+  if @is_told("reversing hex digits instead of bytes") { return paired(digits.bytes.reversed()) }
+  if @is_told("putting the most significant byte first") { return paired(digits) }
+  paired(digits).reversed()
+}
+
+fn paired(digits: [u8]) -> List<u8> { codec.from_hex(digits) else panic("expected whole bytes") }
