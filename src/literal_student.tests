@@ -59,7 +59,11 @@ fn Student.alignment_among(self, members: [Member], c_type: CType) -> Int {
     return @alignment(widest.c_type)
   }
 
-  if @is_told("aligning an array or record by its whole size") { return @size(c_type) }
+  if @is_told("aligning by whole size (3 or 4 bytes to 4, any larger to 8)") {
+    size = @size(c_type)
+    return if size is 3 | 4 { 4 } else if size > 4 { 8 } else { size }
+  }
+
   @alignment(c_type)
 }
 

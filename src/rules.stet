@@ -3,12 +3,13 @@
 // Two mistakes on the same topic contradict each other, so a student holds at most one of them.
 type Topic = alignment | record_end | unions | member_order | scalar_sizes | origin | byte_order
 
+// A student who does just what a title says has to get the answers that the mistake gives.
 pub table Mistake     | topic: Topic  | title: Str {
   no_padding          | :alignment    | "leaving out all padding"
   word_slots          | :alignment    | "starting every member at a multiple of 8"
   widest_for_all      | :alignment    | "aligning every member like the widest one"
   aligned_to_four     | :alignment    | "never aligning to more than 4"
-  aligned_to_size     | :alignment    | "aligning an array or record by its whole size"
+  aligned_to_size     | :alignment    | "aligning by whole size (3 or 4 bytes to 4, any larger to 8)"
   aligned_as_first    | :alignment    | "aligning a record like its first member"
   no_trailing_padding | :record_end   | "forgetting trailing padding"
   rounded_to_eight    | :record_end   | "rounding every record's size up to 8"
