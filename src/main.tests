@@ -66,6 +66,54 @@ test "aligning by whole size is named in words that put a 6-byte array at 8" wit
   })
 }
 
+// Expects a lesson's answers to be explained in these words.
+fn expect_named(options: Str, input: Str, name: Str) {
+  with_tool(() => {
+    expect run_command(options, input: input).stdout.contains("\n  * {name}\n")
+  })
+}
+
+test "a name says so if the record's size is rounded up too" with scenarios {
+  // short a; char b; short c[3]; char d; with d at 24, in 32 bytes and not 26.
+  expect_named("--seed 1", "18\n24\n32\n", "aligning every member, and so every record, to 8")
+}
+
+test "a name doesn't call the most aligned member the widest" with scenarios {
+  // short a[5]; int b; long c; float d[4]; int e; all aligned like c, though d is wider.
+  expect_named(
+    "--seed 32",
+    "8\n32\n56\n",
+    "aligning every member like the most aligned one in its record",
+  )
+}
+
+test "a name says so if all the members are sorted" with scenarios {
+  // int a; char b; int c; short d; with d ahead of b, though it isn't among the most aligned.
+  expect_named(
+    "--seed 27",
+    "4\n8\n12\n",
+    "sorting members, most aligned first (ties stay in order)",
+  )
+}
+
+test "a name says so if reversing the record leaves integers little-endian" with scenarios {
+  // The correct bytes are 52 00 00 00 75 63 59 51.
+  expect_named(
+    "--seed 3",
+    "skip\n4\n8\n75 63 59 51 00 00 00 52\n",
+    "reversing the whole record's bytes instead of each integer's",
+  )
+}
+
+test "a name says so if an array's bytes are reversed and its offsets aren't" with scenarios {
+  // short a; char b[5]; with b[3] said to be at 5, and its 2f put at 3.
+  expect_named(
+    "--seed 2",
+    "skip\n5\n8\n53 34 00 2f 00 5e 5b 00\n",
+    "counting array elements from the end, in assignments only",
+  )
+}
+
 test "the README's lesson: two explanations fit, and the next exercise decides" with scenarios {
   both = "  * aligning a record like its first member\n  * forgetting trailing padding\n"
   with_tool(() => {
