@@ -54,9 +54,9 @@ fn Student.alignment(self, c_type: CType) -> Int {
 }
 
 fn Student.alignment_among(self, members: [Member], c_type: CType) -> Int {
-  if @is_told("aligning every member like the widest one") {
-    widest = members.max_by(member => @size(member.c_type)) else panic("expected a member")
-    return @alignment(widest.c_type)
+  if @is_told("aligning every member, and so every record, to 8") { return 8 }
+  if @is_told("aligning every member like the most aligned one in its record") {
+    return members.map(member => @alignment(member.c_type)).max() else panic("expected a member")
   }
 
   if @is_told("aligning by whole size (3 or 4 bytes to 4, any larger to 8)") {
@@ -72,7 +72,6 @@ fn Student.starts(self, kind: Kind, members: [Member]) -> List<Int> {
   var starts = List.filled(members.size, 0), free = 0
   if kind is :union and not @is_told("laying out a union like a struct") { return starts }
   for at in @order(members) {
-    if @is_told("starting every member at a multiple of 8") { free = free.round_up(8) }
     if not @is_told("leaving out all padding") {
       free = free.round_up(@alignment_among(members, members[at].c_type))
     }
@@ -86,9 +85,8 @@ fn Student.starts(self, kind: Kind, members: [Member]) -> List<Int> {
 
 fn Student.order(self, members: [Member]) -> List<Int> {
   declared = List.filled_by(members.size, at => at)
-  if not @is_told("moving the most aligned members to the front") { return declared }
-  alignments = members.map(member => @alignment_among(members, member.c_type))
-  declared.sorted_by(at => alignments.max() != alignments[at])
+  if not @is_told("sorting members, most aligned first (ties stay in order)") { return declared }
+  declared.sorted_by(at => -@alignment_among(members, members[at].c_type))
 }
 
 // Why a part's offset is wanted.
@@ -96,7 +94,8 @@ type Purpose = asked | assigned
 
 fn Student.offset(self, record: CType, route: [Size], purpose: Purpose) -> Int {
   from_inner = purpose is :asked and @is_told("measuring offsets from the inner record")
-  from_end = @is_told("reversing an array's elements")
+  from_end =
+    purpose is :assigned and @is_told("counting array elements from the end, in assignments only")
   var offset = 0
   for depth, step in route {
     match record.follow(route[..depth]) {
@@ -121,7 +120,7 @@ fn Student.bytes(self, record: CType, stores: [Store]) -> List<u8> {
     for at, byte in @integer_bytes(store) { memory[start + at] = byte }
   }
 
-  if @is_told("reversing the whole record's bytes") { memory.reverse() }
+  if @is_told("reversing the whole record's bytes instead of each integer's") { memory.reverse() }
   if @is_told("listing bytes from the highest address down") { memory.reverse() }
   memory
 }
@@ -130,6 +129,10 @@ fn Student.integer_bytes(self, store: Store) -> List<u8> {
   digits = Int(store.value).hex(2 * @size(store.part.c_type))
   if @is_told("reversing hex digits instead of bytes") { return paired(digits.bytes.reversed()) }
   if @is_told("putting the most significant byte first") { return paired(digits) }
+  if @is_told("reversing the whole record's bytes instead of each integer's") {
+    return paired(digits)
+  }
+
   paired(digits).reversed()
 }
 
