@@ -114,6 +114,19 @@ test "a name says so if an array's bytes are reversed and its offsets aren't" wi
   )
 }
 
+test "a pair's name says which alignment the members are sorted by" with scenarios {
+  // char a; int b; void *c; short d; float e; with c ahead of b, though both are aligned to 4.
+  expect_named(
+    "--seed 13",
+    "8\n12\n20\n",
+    """
+      never aligning to more than 4
+          together with sorting members, most aligned first (ties stay in order)
+          (in sorting, scalars and their arrays keep their real alignment)
+      """,
+  )
+}
+
 test "the README's lesson: two explanations fit, and the next exercise decides" with scenarios {
   both = "  * aligning a record like its first member\n  * forgetting trailing padding\n"
   with_tool(() => {
