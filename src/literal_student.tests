@@ -47,7 +47,11 @@ fn Student.alignment(self, c_type: CType) -> Int {
     :array(element, _) => @alignment(element)
     :record(_, members) => {
       alignments = members.map(member => @alignment_among(members, member.c_type))
-      if @is_told("aligning a record like its first member") { return alignments[0] }
+      if @is_told("aligning a record like its first member") {
+        as_declared = @is_told("(the first member is the one that's declared first)")
+        return alignments[if as_declared { 0 } else { @order(members)[0] }]
+      }
+
       alignments.max() else panic("expected a member")
     }
   }
@@ -86,7 +90,29 @@ fn Student.starts(self, kind: Kind, members: [Member]) -> List<Int> {
 fn Student.order(self, members: [Member]) -> List<Int> {
   declared = List.filled_by(members.size, at => at)
   if not @is_told("sorting members, most aligned first (ties stay in order)") { return declared }
-  declared.sorted_by(at => -@alignment_among(members, members[at].c_type))
+  declared.sorted_by(at => -@sorting_alignment(members, members[at].c_type))
+}
+
+fn Student.sorting_alignment(self, members: [Member], c_type: CType) -> Int {
+  real = Student { lines: [] }.alignment(c_type)
+  if @is_told("(in sorting, every member keeps its real alignment)") { return real }
+  if @is_told("(an array sorts as its element, a record by its largest member's alignment)") {
+    :record(_, inner) = innermost_element(c_type) else return real
+    largest = inner.max_by(member => @size(member.c_type)) else panic("expected a member")
+    return @alignment_among(inner, largest.c_type)
+  }
+
+  if innermost_element(c_type) is :record(_, _) {
+    if @is_told("(in sorting, every record's alignment counts as 1)") { return 1 }
+  } else if @is_told("(in sorting, scalars and their arrays keep their real alignment)") {
+    return real
+  }
+
+  @alignment_among(members, c_type)
+}
+
+fn innermost_element(c_type: CType) -> CType {
+  if c_type is :array(element, _) { innermost_element(element) } else { c_type }
 }
 
 // Why a part's offset is wanted.

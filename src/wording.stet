@@ -98,9 +98,24 @@ fn diagnosis(suspects: [Rules], exercises_covered: Size) -> Text {
 fn bullets(explanations: [Rules]) -> Text {
   explanations
     .map(rules => {
-      "  * {rules.mistakes().map(mistake => mistake.title).join("\n    together with ")}\n"
+      titles = rules.mistakes().map(mistake => mistake.title).join("\n    together with ")
+      if rules is :two(first, second) and how_combined(first, second) is some(how) {
+        "  * {titles}\n    {how}\n"
+      } else {
+        "  * {titles}\n"
+      }
     })
     .join("")
+}
+
+// Says how two mistakes are applied together, where their titles leave more than one way.
+table how_combined(first: Mistake, second: Mistake) -> Str? {
+  :no_padding                     | :reordered => "(in sorting, every record's alignment counts as 1)"
+  :word_slots or :aligned_to_four | :reordered => "(in sorting, scalars and their arrays keep their real alignment)"
+  :widest_for_all                 | :reordered => "(in sorting, every member keeps its real alignment)"
+  :aligned_to_size                | :reordered => "(an array sorts as its element, a record by its largest member's alignment)"
+  :aligned_as_first               | :reordered => "(the first member is the one that's declared first)"
+  _                               | _          => none
 }
 
 table advice(mistake: Mistake) -> Str {

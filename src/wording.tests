@@ -18,3 +18,7 @@ test "working by a name's words gives the answers that it's named for" (
 
   expect misnamed == []
 }
+
+test "every name fits in 80 columns" {
+  expect bullets(explanations).lines().all(line => line.char_count() <= 80)
+}
