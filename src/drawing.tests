@@ -1,6 +1,7 @@
 import random
 import ./exercise { Store }
 import ./generator { Level, Style }
+import ./notation
 import ./samples { char, int, part_of, short, struct_of, union_of }
 
 test "a union's members overlap, and its padding is inside it" {
@@ -50,6 +51,35 @@ test "each bar covers the bytes that its row's numbers give" (
     for byte in 0..size {
       is_drawn = bar.get(byte * pitch) is some(symbol) and symbol != ' '
       expect is_drawn == (offset <= byte < offset + length)
+    }
+  }
+}
+
+// Only a few records in a hundred have padding that another member uses, so each run tries many.
+test "every row shows the bytes that are marked correct, and .. just where no scalar is" (
+  seed: Int,
+  level: Level,
+) {
+  var rng = random.new(seed)
+  for _ in 0..20 {
+    expect_bytes_drawn(generator.generate(edit rng, level, :bytes))
+  }
+}
+
+fn expect_bytes_drawn(exercise: Exercise) {
+  some(:bytes(correct)) = exercise.answers(:real).last() else panic("expected bytes")
+  layout = lay_out(exercise.record, :real)
+  scalars = exercise.record.parts().filter(part => part.c_type is :scalar(_))
+  spans = scalars.map(part => layout.find(part.route))
+
+  // A nested record's row is only a line over its members.
+  for line in draw(exercise).lines()[1..].filter(line => not line.contains("─")) {
+    offset = line[14..17].trim().to_int() else panic("expected an offset")
+    length = line[17..22].trim().to_int() else panic("expected a size")
+    bar = line[30..]
+    expect notation.read_answer(:contents([]), bar) == :bytes(correct[offset..offset + length])
+    for at, cell in bar.words().list() {
+      expect (cell != "..") == spans.any(span => span.offset <= offset + at < span.end())
     }
   }
 }
