@@ -88,6 +88,7 @@ fn Chart.line(self, row: Row, cell_at: fn(Size) -> Text) -> Text {
 fn Chart.cell(self, fill: Fill, span: Span, byte: Size) -> Text {
   match fill {
     :records => "─".repeat(@pitch())
+    :padding if @contents is not none => @summary_cell(byte)
     :padding => @mark(".")
     // Neighbors in an array take turns at two shades.
     :scalars(size) => @data_cell(byte, if (byte - span.offset) / size % 2 == 0 { "█" } else { "▒" })

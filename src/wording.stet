@@ -49,7 +49,7 @@ pub fn introduction(question: Question) -> Text {
 
 fn assignments(stores: [Store]) -> Text {
   lines = stores.map(store => "    v.{store.part.name} = 0x{Int(store.value).hex(2)};\n")
-  "v starts as all zeros, and padding stays zero. Then:\n\n{lines.join("")}"
+  "v starts as all zeros. Each line changes only the bytes of what it assigns:\n\n{lines.join("")}"
 }
 
 pub fn prompt(question: Question) -> Text { "{label(question)}? " }
