@@ -1,21 +1,27 @@
 # Notes
 
 ## Open questions about the spec
-- **Which machine?** SPEC.md names none. The tutor teaches C on x86-64 Linux (the System V ABI,
-  little-endian), and says so when it starts. A lab on another machine would need other answers.
-- **Can a student hold two misunderstandings at once?** The tutor assumes so. If no single one
-  reproduces the answers, it tries two applied together, and names them only as a pair.
-- **What is in a padding byte?** C doesn't say. So a question about bytes states that the record
-  starts as zeros and that padding stays zero, which leaves it just one right answer.
+- **Does "aligning by whole size" also round a record's own size?** The tutor reads it as being
+  about where members go. A record's size is still rounded to its most aligned member, so
+  `int a; char b; char c[3];` has `c` at 8 and takes 12 bytes, and not 16.
 
 ## Rules that must always hold
 1. If my answer is correct, it's accepted. If it isn't, I'm not told that it is.
 2. What the tutor calls correct is what the compiler really does.
-3. I'm only told that I have a misunderstanding if applying it gives exactly what I answered.
+3. I'm only told that I have a misunderstanding if working the exercise by the words of its name
+   gives exactly what I answered.
 4. An exercise that's meant to tell misunderstandings apart really has different answers under them.
-5. The drawing shows the same layout that I was marked against.
+5. The drawing shows the same layout that I was marked against, and none of its rows disagrees with
+   the bytes that I was marked against.
 
 ## Other rules that a student would notice
+- A name's words change only what they mention. Everything else goes by the rules in `help`.
+- Two misunderstandings are named as a pair only if no single one reproduces the answers. Where
+  their names leave open how they combine, a line below them says.
+- In a question about bytes, `v` starts as zeros, and each line changes only the bytes of what it
+  assigns. So padding in one member of a union can hold bytes that were assigned to another.
+- In a drawing that shows bytes, padding is in hex where another member of a union uses the byte,
+  even if it's 00, and else is `..`. In other drawings, a padding row is always dots.
 - "What I answered" is all of an exercise's answers, right and wrong. So a misunderstanding with a
   slip on top of it is reported as unexplained.
 - Nothing is marked until an exercise's last question, so one answer doesn't give away the next.

@@ -67,8 +67,10 @@ These hold for every record and every answer, provided that working out the answ
 ## What's only tested
 - Adding up nested offsets, the contents of bytes, and the drawing's numbers. A script has gcc
   answer 120 of the built tutor's exercises and confirm their drawings.
+- That each row of a drawing shows the bytes that the student was marked against.
 - Reading what the student types, and printing the tutor's decisions as they were made.
-- That each mistaken rule does what its name says. Each has an example worked by hand, and gcc's
+- That each mistaken rule does what its name says. A simulated student works generated exercises by
+  the printed words of every name and pair. Each rule also has an example worked by hand, and gcc's
   own flags act out three of them.
 - That the search finds an exercise that separates the explanations. It does for any two single
   misunderstandings, and simulated students are diagnosed for each one and each pair, apart from
