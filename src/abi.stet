@@ -1,7 +1,10 @@
 // What the System V ABI requires of a layout. This is only for claims, and is written from the
 // ABI's words, so it calls none of the code that it judges.
 import ./c_types { CType, Kind, Scalar }
+import ./exercise { Answer, Question }
 import ./layout { Layout, Placed }
+
+part proofs/abi
 
 pub spec fn is_abi_layout(c_type: CType, layout: Layout) -> Bool {
   match c_type {
@@ -56,3 +59,41 @@ pub spec fn is_next_multiple(number: Int, from: Int, step: Int) -> Bool {
 }
 
 pub spec fn end_of(member: Placed) -> Int { member.offset + member.layout.size }
+
+// The type of the part that a route leads to, or none if C has no such member or element.
+pub spec fn type_at(whole: CType, route: [Int]) -> CType? {
+  step = route.last() else return whole
+  match try type_at(whole, route[..route.size - 1]) {
+    :array(element, length) if 0 <= step < length => element
+    :record(_, members) if 0 <= step < members.size => members[step].c_type
+    else => none
+  }
+}
+
+// A part's layout, and its offset from the start of the whole variable.
+pub spec data Located { offset: Int, layout: Layout }
+
+// As C defines them, `p[i]` is i elements past `p`, and `p.m` is m's own offset past `p`.
+pub spec fn locate(whole: Layout, route: [Int]) -> Located? {
+  step = route.last() else return Located { offset: 0, layout: whole }
+  outer = try locate(whole, route[..route.size - 1])
+  match outer.layout.inside {
+    :elements(element) => Located { offset: outer.offset + step * element.size, layout: element }
+    :members(placed) if 0 <= step < placed.size => {
+      Located { offset: outer.offset + placed[step].offset, layout: placed[step].layout }
+    }
+    else => none
+  }
+}
+
+// `whole` is the layout of the variable that the question is about.
+pub spec fn is_answer(answer: Answer, question: Question, whole: Layout) -> Bool {
+  match question {
+    :offset_of(part) => answer is :number(offset) and locate(whole, part.route)?.offset == offset
+    :size_of(part) => answer is :number(size)
+      and locate(whole, part.route) is some(found)
+      and found.layout.size == size
+    :total_size => answer == :number(whole.size)
+    :contents(_) => answer is :bytes(bytes) and bytes.size == whole.size
+  }
+}

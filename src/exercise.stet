@@ -1,4 +1,5 @@
 // An exercise is a record and some questions about it, which have answers under any set of rules.
+import ./abi
 import ./c_types { CType, Part }
 import ./layout { Layout, lay_out }
 import ./rules { Rules }
@@ -18,6 +19,14 @@ pub type Answer = number(Int) | bytes(List<u8>)
 
 // Returns what a student who follows these rules would answer to each question.
 pub fn Exercise.answers(self, rules: Rules) -> List<Answer> {
+  // The answers that a student is marked against are those that the ABI gives.
+  claim result.size == @questions.size
+  claim if rules is :real {
+    abi.is_abi_layout(@record, lay_out(@record, rules)) and every at, question in @questions {
+      abi.is_answer(result[at], question, lay_out(@record, rules))
+    }
+  }
+
   layout = lay_out(@record, rules)
   @questions.map(question => match question {
     :offset_of(part) => Answer.number(offset_of(@record, layout, part.route, rules))

@@ -123,7 +123,14 @@ fn padded_size(end: Size, alignment: Alignment, rules: Rules) -> Size {
 
 // Finds a part by its route, which has to come from the type that was laid out.
 pub fn Layout.find(self, route: [Size]) -> Span {
+  claim abi.locate(self, route) is some(part)
+    and result.offset == part.offset
+    and result.size == part.layout.size
+    and result.alignment == part.layout.alignment
+
   [step, ..] = route else return Span { offset: 0, size: @size, alignment: @alignment }
+  proof abi.locate_in_stages(self, [step], route[1..])
+  prove route == [step] + route[1..]
   match @inside {
     :nothing => panic("a route can't enter a scalar")
     :elements(element) => element.find(route[1..]).moved_by(step * element.size)
