@@ -1,7 +1,7 @@
 // What the System V ABI requires of a layout. This is only for claims, and is written from the
 // ABI's words, so it calls none of the code that it judges.
 import ./c_types { CType, Kind, Scalar }
-import ./exercise { Answer, Question }
+import ./exercise { Answer, Question, Store }
 import ./layout { Layout, Placed }
 
 part proofs/abi
@@ -94,6 +94,21 @@ pub spec fn is_answer(answer: Answer, question: Question, whole: Layout) -> Bool
       and locate(whole, part.route) is some(found)
       and found.layout.size == size
     :total_size => answer == :number(whole.size)
-    :contents(_) => answer is :bytes(bytes) and bytes.size == whole.size
+    :contents(stores) => answer is :bytes(bytes) and is_memory_after(bytes, stores, whole)
+  }
+}
+
+pub spec fn is_memory_after(bytes: [u8], stores: [Store], whole: Layout) -> Bool {
+  bytes.size == whole.size and every at, byte in bytes { byte == byte_after(stores, whole, at) }
+}
+
+// A byte is zero until it's assigned, and then comes from the last value that covered it. A value's
+// least significant byte has the lowest address.
+spec fn byte_after(stores: [Store], whole: Layout, at: Int) -> Int {
+  store = stores.last() else return 0
+  if locate(whole, store.part.route) is some(part) and 0 <= at - part.offset < part.layout.size {
+    Int(store.value) / pow256(at - part.offset) % 256
+  } else {
+    byte_after(stores[..stores.size - 1], whole, at)
   }
 }

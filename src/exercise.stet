@@ -49,8 +49,12 @@ fn offset_of(record: CType, layout: Layout, route: [Size], rules: Rules) -> Int 
 }
 
 fn contents(record: CType, layout: Layout, stores: [Store], rules: Rules) -> List<u8> {
+  claim if rules is :real { abi.is_memory_after(result, stores, layout) }
+
   var memory = List.filled(layout.size, u8(0))
-  for store in stores {
+  for done, store in stores {
+    invariant if rules is :real { abi.is_memory_after(memory, stores[..done], layout) }
+
     span = layout.find(stored_route(record, store.part.route, rules))
     memory[span.offset..span.end()].copy_from(encode(store.value, span.size, rules))
   }
@@ -72,6 +76,10 @@ fn stored_route(record: CType, route: [Size], rules: Rules) -> List<Size> {
 }
 
 fn encode(value: u32, size: Size, rules: Rules) -> List<u8> {
+  claim if rules is :real {
+    every at, byte in result { byte == Int(value) / pow256(at) % 256 }
+  }
+
   var bytes = copy u64(value).le_bytes()[..size]
 
   // Someone who reverses the whole record first writes each value the way that it reads.
