@@ -1,4 +1,5 @@
 // The part of C's type system that the exercises use, and how it's written as source code.
+import ./posing { is_part_of }
 
 // Sizes are those of x86-64 Linux, where a scalar's alignment is also its size.
 pub table Scalar | spelling: Str | size: Int | is_integer: Bool {
@@ -28,20 +29,31 @@ pub fn CType.whole(self) -> Part { Part { name: "", route: [], c_type: self } }
 
 // Returns every member and element at any depth, each just before its own parts.
 pub fn CType.parts(self) -> List<Part> {
+  claim every part in result { is_part_of(part, self) }
+
   var parts = List<Part>()
-  add_parts_of(@whole(), edit parts)
+  add_parts_of(@whole(), proof_only(self), edit parts)
   parts
 }
 
-fn add_parts_of(outer: Part, edit parts: List<Part>) {
+fn add_parts_of(outer: Part, record: ProofOnly<CType>, edit parts: List<Part>) {
+  proved require is_part_of(outer, record), every part in parts { is_part_of(part, record) }
+  claim every part in parts { is_part_of(part, record) }
+
   for part in outer.children() {
     parts.push(part)
-    add_parts_of(part, edit parts)
+    add_parts_of(part, record, edit parts)
   }
 }
 
 // Returns the members of a record or the elements of an array.
 pub fn Part.children(self) -> List<Part> {
+  claim every record: CType {
+    if is_part_of(self, record) {
+      every child in result { is_part_of(child, record) }
+    }
+  }
+
   var children = List<Part>()
   match @c_type {
     :scalar(_) => {}

@@ -3,6 +3,7 @@ import random { Rng }
 import ./c_types { CType, Kind, Member, Part, Scalar }
 import ./exercise { Exercise, Question, Store }
 import ./layout { lay_out }
+import ./posing { are_well_posed }
 
 // Level 1 has scalars and arrays, 2 adds nested structs and unions, and 3 nests them more deeply.
 pub type Level = Int where 1 <= it <= top_level
@@ -51,6 +52,8 @@ const integer_scalars: List<Scalar> = [
 ]
 
 pub fn generate(edit rng: Rng, level: Level, style: Style) -> Exercise {
+  claim are_well_posed(result.questions, result.record)
+
   loop {
     var builder = Builder { rng: random.new(rng.next()), style, level }
     record = builder.outer_record()
@@ -111,6 +114,8 @@ fn Builder.plain(edit self) -> CType {
 }
 
 fn questions_about(record: CType, style: Style, edit rng: Rng) -> List<Question> {
+  claim are_well_posed(result, record)
+
   parts = record.parts()
   layout = lay_out(record, :real)
 
@@ -132,6 +137,8 @@ fn questions_about(record: CType, style: Style, edit rng: Rng) -> List<Question>
 // Returns up to `count` of the parts, in their order. An array's elements are much alike, so a
 // second one is picked only if every other member has been.
 fn pick(parts: [Part], count: Size, edit rng: Rng) -> List<Part> {
+  claim every part in result { parts.has(part) }
+
   var seen = Set<Text>(), fresh = List<Part>(), repeats = List<Part>()
   for part in rng.sample(parts, parts.size) {
     member = part.name.split('.').map(step => step.cut('[').0).join(".")
@@ -143,14 +150,22 @@ fn pick(parts: [Part], count: Size, edit rng: Rng) -> List<Part> {
 }
 
 fn stores_to(parts: [Part], edit rng: Rng) -> List<Store> {
+  claim every store in result { parts.has(store.part) and posing.fits(store) }
+
   integers = parts.filter(part => part.c_type is :scalar(scalar) and scalar.is_integer)
   var unused = rng.sample(telling_bytes, 4 * max_stores)
   var stores = List<Store>()
   for part in pick(integers, max_stores, edit rng) {
+    invariant every byte in unused { byte < 0x80 }
+    invariant every store in stores { parts.has(store.part) and posing.fits(store) }
+
     var value = u32(0)
 
     // A long gets only four bytes, so that its value also fits the size that some students expect.
-    for _ in 0..min(lay_out(part.c_type, :real).size, 4) {
+    for done in 0..min(lay_out(part.c_type, :real).size, 4) {
+      invariant every byte in unused { byte < 0x80 }
+      invariant done <= 4 and 2 * Int(value) < 1 << (8 * done)
+
       value = (value << 8) | u32(unused.pop() else panic("there are four bytes for each store"))
     }
 

@@ -2,6 +2,7 @@
 import random { Rng }
 import ./exercise { Answer, Exercise }
 import ./generator { Level, Style }
+import ./posing { are_well_posed }
 import ./rules { Rules }
 
 // On this exercise, each of `told_apart` gives wrong answers, and no two give the same ones.
@@ -46,6 +47,7 @@ const tries_per_kind = 200
 // Returns the first exercise found that separates all the suspects, or else the one that separates
 // the most. It prefers the given style, and only goes above the student's level to do better.
 pub fn search(suspects: [Rules], level: Level, style: Style, edit rng: Rng) -> Probe {
+  claim are_well_posed(result.exercise.questions, result.exercise.record)
   claim every kept in result.told_apart { suspects.has(kept) }
 
   var best = Probe(generator.generate(edit rng, level, style), suspects)

@@ -3,6 +3,7 @@ import random { Rng }
 import ./exercise { Answer, Exercise }
 import ./generator { Level, Style }
 import ./inquiry { Attempt, Inquiry }
+import ./posing { are_well_posed }
 import ./probe { Probe }
 import ./progress { Progress }
 import ./rules { Rules, explanations }
@@ -22,6 +23,8 @@ pub fn Tutor.new(seed: Int, level: Level) -> Tutor {
 
 // With no suspects, any exercise separates them, so this is an ordinary one.
 pub fn Tutor.next_exercise(edit self) -> Probe {
+  claim are_well_posed(result.exercise.questions, result.exercise.record)
+
   // The exercise is only said to be about explanations that are still suspected.
   claim every rules in result.told_apart { (old @inquiry).suspects().has(rules) }
 
