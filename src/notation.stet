@@ -1,6 +1,9 @@
 // How answers are typed and shown. Reading is generous, so that nobody is marked on their spelling.
 import codec
 import ./exercise { Answer, Question }
+import ./spelling
+
+part proofs/notation
 
 const byte_separators = ascii_set(" \t,|[]\{}")
 
@@ -31,12 +34,36 @@ pub fn hint(question: Question) -> Str {
 }
 
 fn read_number(text: Str) -> Int? {
+  proved require text.size == 0 or not spelling.is_blank(text[text.size - 1])
+  claim if result is some(number) { spelling.spells_number(text, number) }
+  claim every number: Int {
+    if spelling.spells_number(text, number) { result == number }
+  }
+
   // A hex number is tried whole first, since "0x1b" ends in what could be a unit.
   if read_digits(text) is some(number) { return number }
-  read_digits(try ["bytes", "byte", "b"].filter_map(unit => text.strip_suffix(unit)).first())
+  digits = try without_unit(text)
+  proof blanks_are_trimmed(digits)
+  read_digits(digits)
+}
+
+fn without_unit(text: Str) -> Str? {
+  claim if result is some(rest) {
+    rest.size < text.size
+      and rest.bytes == text.bytes[..rest.size]
+      and spelling.is_unit(text.bytes[rest.size..])
+  }
+
+  claim every at in 0..text.size {
+    if spelling.is_unit(text.bytes[at..]) { result?.size == at }
+  }
+
+  text.strip_suffix("bytes") else text.strip_suffix("byte") else text.strip_suffix("b")
 }
 
 fn read_digits(text: Str) -> Int? {
+  claim result == spelling.numeral(text.trim_end())
+
   digits = text.trim_end().trim_prefix("+")
   if digits.strip_prefix("0x") is some(hex) {
     hex.parse_digits(16)
