@@ -27,6 +27,7 @@
 - Nothing is marked until an exercise's last question, so one answer doesn't give away the next.
 - A line that can't be read as an answer is asked again, and doesn't count as wrong.
 - A word such as `0x1234` isn't read as bytes, since it doesn't say which one comes first.
+- `..`, `__` and `--` each stand for one whole byte of 00. So `6..0` isn't read, and is asked again.
 - Every byte has to be given, trailing padding too. Too few or too many is a wrong answer.
 - Explanations carry over from one wrong exercise to the next. They're dropped after a correct
   one, or when none of them fits the latest answers, which are then diagnosed by themselves.

@@ -1,5 +1,4 @@
 // How answers are typed and shown. Reading is generous, so that nobody is marked on their spelling.
-import codec
 import ./exercise { Answer, Question }
 import ./spelling
 
@@ -83,5 +82,14 @@ fn read_bytes(text: Str) -> List<u8>? {
 fn read_byte_word(word: Str) -> List<u8>? {
   digits = word.trim_prefix("0x")
   if 1 <= digits.size <= 2 and digits.parse_digits(16) is some(byte) { return [u8(byte)] }
-  codec.from_hex(word.replace("..", "00").replace("__", "00").replace("--", "00"))
+  if word.size % 2 != 0 { return none }
+
+  var bytes = List<u8>()
+  for at in 0..word.size / 2 { bytes.push(try read_pair(word[2 * at], word[2 * at + 1])) }
+  bytes
+}
+
+fn read_pair(high: u8, low: u8) -> u8? {
+  if high == low and high is '.' | '_' | '-' { return 0 }
+  u8((try high.to_digit(16)) * 16 + try low.to_digit(16))
 }

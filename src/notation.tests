@@ -32,6 +32,11 @@ test "what isn't a list of bytes is refused" {
   expect bytes_in(each("", ", ,", "123", "0x1234", "0x", "zz", "0a ?", "-1", "é")) is none
 }
 
+// Reading 6..0 as 60 00 would mark the student on bytes that they never gave.
+test "a filler that would cut two bytes in half is refused" {
+  expect bytes_in(each("6..0", "0..0", "a--b", "5a4__b")) is none
+}
+
 test "an answer that's typed as the tutor shows it is read back" (
   number: Size,
   first: u8,
