@@ -15,6 +15,12 @@ pub fn show(answer: Answer) -> Text {
 
 // Returns none if the line isn't an answer of the kind that the question asks for.
 pub fn read_answer(question: Question, line: Str) -> Answer? {
+  // Nobody is given an answer that they didn't type, and no answer that they did type is refused.
+  claim if result is some(answer) { spelling.spells(line, answer, question) }
+  claim every answer: Answer {
+    if spelling.spells(line, answer, question) { result == answer }
+  }
+
   text = line.trim().lower_ascii()
   if question is :contents(_) {
     :bytes(try read_bytes(text))
@@ -72,15 +78,31 @@ fn read_digits(text: Str) -> Int? {
 }
 
 fn read_bytes(text: Str) -> List<u8>? {
+  claim if result is some(bytes) { spelling.spells_bytes(text, bytes) }
+  claim every bytes: List<u8> {
+    if spelling.spells_bytes(text, bytes) { result == bytes }
+  }
+
+  words = text.bytes.split_where(c => byte_separators.has(c))
+  prove words == spelling.words_of(text)
   var bytes = List<u8>()
-  for word in text.split_in(byte_separators) { bytes.append(try read_byte_word(word)) }
+  for done, word in words {
+    invariant every at in 0..done { spelling.is_byte_word(words[at]) }
+    invariant bytes == words[..done].flat_map(each => spelling.bytes_of(each))
+
+    bytes.append(try read_byte_word(word))
+  }
+
   if bytes.is_empty() { none } else { bytes }
 }
 
 // A word is one byte, or a run of them as xxd prints it. A word such as 0x1234 is refused, because
 // it's a number, and doesn't say which of its bytes is first.
-fn read_byte_word(word: Str) -> List<u8>? {
-  digits = word.trim_prefix("0x")
+fn read_byte_word(word: [u8]) -> List<u8>? {
+  claim (result is not none) == spelling.is_byte_word(word)
+  claim if result is some(bytes) { bytes == spelling.bytes_of(word) }
+
+  digits = word.strip_prefix("0x") else word
   if 1 <= digits.size <= 2 and digits.parse_digits(16) is some(byte) { return [u8(byte)] }
   if word.size % 2 != 0 { return none }
 
