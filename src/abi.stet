@@ -75,10 +75,14 @@ pub spec data Located { offset: Int, layout: Layout }
 
 // As C defines them, `p[i]` is i elements past `p`, and `p.m` is m's own offset past `p`.
 pub spec fn locate(whole: Layout, route: [Int]) -> Located? {
+  claim if result is some(part) { part.offset >= 0 }
+
   step = route.last() else return Located { offset: 0, layout: whole }
   outer = try locate(whole, route[..route.size - 1])
   match outer.layout.inside {
-    :elements(element) => Located { offset: outer.offset + step * element.size, layout: element }
+    :elements(element) if 0 <= step => {
+      Located { offset: outer.offset + step * element.size, layout: element }
+    }
     :members(placed) if 0 <= step < placed.size => {
       Located { offset: outer.offset + placed[step].offset, layout: placed[step].layout }
     }

@@ -1,5 +1,8 @@
 // How answers are typed and shown. Reading is generous, so that nobody is marked on their spelling.
+import codec
+import ./abi
 import ./exercise { Answer, Question }
+import ./layout { Layout }
 import ./spelling
 
 part proofs/notation
@@ -7,9 +10,50 @@ part proofs/notation
 const byte_separators = ascii_set(" \t,|[]\{}")
 
 pub fn show(answer: Answer) -> Text {
+  claim if answer is :bytes(bytes) and bytes.size > 0 { is_listing(result, bytes) }
+
   match answer {
     :number(number) => "{number}"
-    :bytes(bytes) => bytes.map(byte => Int(byte).hex(2)).join(" ")
+    :bytes(bytes) => {
+      pairs = bytes.map(byte => show_byte(byte))
+      proof joined_pairs_are_a_listing(pairs, bytes)
+      pairs.join(" ")
+    }
+  }
+}
+
+fn show_byte(byte: u8) -> Text {
+  claim is_listing(result, [byte])
+
+  proof codec.hex_digits_match_bytes([byte])
+  codec.hex([byte])
+}
+
+// Each byte is two hex digits in lower case, and there's a space between bytes.
+pub spec fn is_listing(text: [u8], bytes: [u8]) -> Bool {
+  text.size == 3 * bytes.size - 1
+    and (every c in text { c is not 'A'..='Z' })
+    and every at, byte in bytes {
+      spelling.hex_byte(text[3 * at], text[3 * at + 1]) == byte
+        and (at == bytes.size - 1 or text[3 * at + 2] == ' ')
+    }
+}
+
+// Every correct answer can be typed, in the way that the tutor shows it.
+pub proof fn correct_answer_is_read_back(correct: Answer, question: Question, whole: Layout) {
+  require abi.is_answer(correct, question, whole), whole.size > 0
+  claim if show(correct) returns line { read_answer(question, line) == correct }
+
+  if show(correct) returns line {
+    match correct {
+      :number(number) => decimal_is_spelled(line, number)
+      :bytes(bytes) => {
+        listing_is_spelled(line, bytes)
+        tidy_text_is_unchanged(line)
+      }
+    }
+
+    prove spelling.spells(line, correct, question)
   }
 }
 
