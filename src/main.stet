@@ -5,6 +5,7 @@ import printf
 import ./exercise { Answer, Exercise, Question }
 import ./generator { Level }
 import ./notation
+import ./spelling
 import ./tutor { Tutor }
 import ./wording
 
@@ -24,6 +25,19 @@ Options is cli.Cli {
 // The ways that a student can leave an exercise unfinished.
 type Interruption = skipped | quit
 
+// The questions that are asked are those of the record that was just shown.
+claim before ask_all(exercise, _) {
+  last wording.heading(_, _, probe) returned _ and probe.exercise == exercise
+}
+
+// Feedback is on the answers that were just given, and calls them correct exactly when they are.
+claim before wording.feedback(exercise, given, verdict) {
+  last ask_all(asked, _) returned answers
+    and asked == exercise
+    and answers == given
+    and (verdict is :correct) == (given == exercise.answers(:real))
+}
+
 fn main() -> u8 {
   options = cli.read<Options>("padding-tutor") catch e { return cli.report(e) }
   teach(options) catch e {
@@ -35,6 +49,9 @@ fn main() -> u8 {
 }
 
 fn teach(options: Options) {
+  // No finished exercise goes unmarked.
+  claim after ask_all(asked, _) returned answers { wording.feedback(asked, answers, _) called }
+
   seed = options.seed else Random.below(1_000_000)
   var lesson = Tutor.new(seed, options.level), input = io.stdin()
   io.write_stdout(wording.greeting(seed))
@@ -55,6 +72,14 @@ fn teach(options: Options) {
 }
 
 fn ask_all(exercise: Exercise, edit input: io.Reader) -> List<Answer> {
+  // Each question is asked once, in order, and its answer is kept in its place.
+  claim before ask(question, _) { exercise.questions.get(ask.calls.size) == question }
+  claim if succeeds {
+    result.size == exercise.questions.size and every at, answer in result {
+      any ask(question, _) returned typed { question == exercise.questions[at] and typed == answer }
+    }
+  }
+
   var given = List<Answer>()
   for question in exercise.questions { given.push(ask(question, edit input)) }
   given
@@ -62,18 +87,30 @@ fn ask_all(exercise: Exercise, edit input: io.Reader) -> List<Answer> {
 
 // A line that can't be read as an answer isn't a wrong answer, so the question is asked again.
 fn ask(question: Question, edit input: io.Reader) -> Answer {
+  claim if succeeds {
+    last read_reply returned line and spelling.spells(line, result, question)
+  }
+
+  // A line that is an answer is never asked again, or taken for a command.
+  claim before read_reply(_, _) { is_unanswered(question) }
+  claim if fails { is_unanswered(question) }
+
   io.write_stdout(wording.introduction(question))
   loop {
     line = read_reply(wording.prompt(question), edit input)
+    if notation.read_answer(question, line) is some(answer) { return answer }
     match line.trim().lower_ascii() {
       "quit" | "q" | "exit" => fail Interruption.quit
       "skip" => fail Interruption.skipped
       "help" | "?" => io.write_stdout(wording.help)
-      else => {
-        if notation.read_answer(question, line) is some(answer) { return answer }
-        io.write_stdout("  {notation.hint(question)}\n")
-      }
+      else => io.write_stdout("  {notation.hint(question)}\n")
     }
+  }
+}
+
+spec fn is_unanswered(question: Question) -> Bool {
+  every read_reply(_, _) returned line {
+    every answer: Answer { not spelling.spells(line, answer, question) }
   }
 }
 

@@ -43,6 +43,22 @@ test "help and unreadable lines repeat the question, and aren't marked" with sce
   })
 }
 
+test "unreadable bytes are asked again, and each command works there too" with scenarios {
+  with_tool(() => {
+    // The second exercise asks for an offset, the size, and then the bytes.
+    start = "skip\n4\n8\n"
+    input = "{start}0x5200\n5..2\n?\n52......75635951\n"
+    output = run_command("--seed 3 --rounds 2", input: input).stdout
+    expect output.count("Type the bytes in hex") == 2 and output.count(wording.help) == 1
+    expect output.ends_with("You got 1 of 1 exercise right.\n")
+
+    for command in ["quit", "q", "EXIT", "skip"] {
+      left = run_command("--seed 3 --rounds 2", input: "{start}{command}\n00\n").stdout
+      expect left.count("Bytes of v? ") == 1 and not left.contains("You got")
+    }
+  })
+}
+
 test "a misunderstanding is named, with advice" with scenarios {
   with_tool(() => {
     output = run_command("--seed 2 --rounds 1", input: "2\n4\n12\n").stdout

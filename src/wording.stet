@@ -70,6 +70,8 @@ const unexplained = """
   """
 
 pub fn feedback(exercise: Exercise, given: [Answer], verdict: Verdict) -> Text {
+  claim result.starts_with(if verdict is :correct { "\nCorrect.\n" } else { "\nNot quite.\n" })
+
   chart = drawing.draw(exercise)
   conclusion = match verdict {
     :correct => return "\nCorrect.\n\n{chart}"
