@@ -9,6 +9,14 @@ pub type Inquiry { pub readonly evidence: List<Attempt>, pub readonly candidates
   claim every rules in @candidates {
     every attempt in @evidence { attempt.exercise.answers(rules) == attempt.given }
   }
+  // None is lost, or the student could be advised on a mistake that isn't theirs.
+  claim every rules in explanations {
+    if explains(rules, @evidence) { @candidates.has(rules) }
+  }
+
+pub spec fn explains(rules: Rules, evidence: [Attempt]) -> Bool {
+  every attempt in evidence { attempt.exercise.answers(rules) == attempt.given }
+}
 
 pub fn Inquiry.new() -> Inquiry { Inquiry { evidence: [], candidates: explanations } }
 

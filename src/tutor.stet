@@ -49,6 +49,19 @@ pub fn Tutor.mark(edit self, exercise: Exercise, given: [Answer]) -> Verdict {
     }
   }
 
+  // A rival that fits as well is named too, unless it's a pair and a single mistake is enough.
+  claim if result is :explained(suspects, _) {
+    every rival in explanations {
+      if inquiry.explains(rival, @inquiry.evidence) {
+        if rival is :one(_) {
+          suspects.has(rival) and every rules in suspects { rules is :one(_) }
+        } else {
+          suspects.has(rival) or every rules in suspects { rules is :one(_) }
+        }
+      }
+    }
+  }
+
   // Nobody is told that nothing explains their answers when something does.
   claim if result is :unexplained {
     every rules in explanations { exercise.answers(rules) != given }
