@@ -1,5 +1,25 @@
 import codec
+import ./literal_student { work_by_the_words }
+import ./notation
 import ./samples { char, int, long, part_of, short, struct_of, union_of }
+import ./screen_reader { read_exercise }
+
+const gcc_answers: [u8] = embed "../test/gcc_answers.txt"
+
+test "the tutor, and the student that other tests trust, give gcc's recorded answers" {
+  recording = gcc_answers.utf8() else panic("expected text")
+  pages = recording.split_text("\n\n").list()[1..]
+  expect pages.size >= 32
+  for page in pages {
+    exercise = read_exercise(page)
+    expect exercise.record.declare("v", "").words().list().join(" ") == page.lines()[0]
+
+    recorded = page.lines().filter_map(line => line.cut_text("? ").1)
+    correct = exercise.answers(:real)
+    expect correct.map(answer => notation.show(answer)).join("\n") == recorded.join("\n")
+    expect work_by_the_words(exercise, "") == correct
+  }
+}
 
 fn hex_after(record: CType, assignments: [(Str, u32)], rules: Rules) -> Text {
   stores = assignments.map(((name, value)) => Store { part: part_of(record, name), value })

@@ -1,6 +1,7 @@
 #!/usr/bin/env python3
 """Has gcc take the built tutor's lessons, by compiling the C that the tutor prints."""
 import os
+import pathlib
 import platform
 import re
 import shutil
@@ -9,12 +10,11 @@ import sys
 
 
 def declaration_in(exercise):
-    return re.search(r"^    struct \{.*?^    \} v;", exercise, re.S | re.M).group()
+    return re.search(r"struct \{.*?\} v;", exercise, re.S).group()
 
 
-def compiler_answer(screen, flags):
-    """Answers the question at the end of the screen by compiling and running a program."""
-    exercise = screen[screen.rindex("== Exercise"):]
+def compiler_answer(exercise, flags=()):
+    """Answers the question at the end of the text by compiling and running a program."""
     declaration = declaration_in(exercise)
     question = exercise.splitlines()[-1]
     if match := re.match(r"Offset of v\.(\S+) in v\?", question):
@@ -41,6 +41,15 @@ def check_drawing(exercise):
     subprocess.run(["gcc", "-fsyntax-only", "-x", "c", "-"], input=source.encode(), check=True)
 
 
+def check_recorded_answers():
+    """Has the compiler confirm the answers that stand in for it on other machines."""
+    recorded = pathlib.Path(__file__).with_name("gcc_answers.txt").read_text()
+    for exercise in recorded.split("\n\n"):
+        for answer in re.finditer(r"(?<=\? ).*", exercise):
+            actual = compiler_answer(exercise[:answer.start()]).decode().strip()
+            assert actual == answer.group(), f"gcc says {actual}, not {answer.group()}, in:\n{exercise}"
+
+
 def take_lesson(options, flags=()):
     """Returns all that the tutor printed."""
     command = [os.environ["PROGRAM"], *options.split()]
@@ -49,7 +58,8 @@ def take_lesson(options, flags=()):
         while chunk := tutor.stdout.read(65536):
             screen += chunk
             if screen.endswith(b"? "):
-                tutor.stdin.write(compiler_answer(screen.decode(), flags) + b"\n")
+                exercise = screen.decode().rpartition("== Exercise")[2]
+                tutor.stdin.write(compiler_answer(exercise, flags) + b"\n")
     assert tutor.returncode == 0, tutor.returncode
     return screen.decode()
 
@@ -58,6 +68,8 @@ if not shutil.which("gcc") or (sys.platform, platform.machine()) != ("linux", "x
     with open(os.environ["SKIP_FILE"], "w") as reason:
         reason.write("it needs gcc on x86-64 Linux")
     sys.exit(0)
+
+check_recorded_answers()
 
 for level in (1, 2, 3):
     lesson = take_lesson(f"--seed {level} --level {level} --rounds 40")
