@@ -1,8 +1,10 @@
 import random
 import ./exercise { Store }
 import ./generator { Level, Style }
+import ./literal_student { span_by_the_rules }
 import ./notation
 import ./samples { char, int, part_of, short, struct_of, union_of }
+import ./screen_reader { part_named }
 
 test "a union's members overlap, and its padding is inside it" {
   record = struct_of([char(), union_of([:array(char(), 5), int()]), short()])
@@ -81,5 +83,74 @@ fn expect_bytes_drawn(exercise: Exercise) {
     for at, cell in bar.words().list() {
       expect (cell != "..") == spans.any(span => span.offset <= offset + at < span.end())
     }
+  }
+}
+
+// A row as it's printed. Padding has no alignment, which is read as 1.
+data PrintedRow { name: Text, span: Span, bar: List<Char> }
+
+fn read_row(line: Str) -> PrintedRow {
+  span = Span {
+    offset: line[14..17].trim().to_int() else panic("expected an offset"),
+    size: line[17..22].trim().to_int() else panic("expected a size"),
+    alignment: line[22..28].trim().to_int() else 1,
+  }
+
+  expect line[22..28].is_blank() == line.contains("padding")
+  PrintedRow { name: line[..14].trim(), span, bar: line[30..].char_list() }
+}
+
+fn is_covered(byte: Int, record: CType, parts: [Part]) -> Bool {
+  parts.map(part => span_by_the_rules(record, part)).any(span => span.offset <= byte < span.end())
+}
+
+test "a drawing has each part where the rules put it, and padding just between them" (
+  seed: Int,
+  level: Level,
+  style: Style,
+) {
+  var rng = random.new(seed)
+  exercise = generator.generate(edit rng, level, style)
+  lines = draw(exercise).lines().map(line => "{line}")
+  var rows = lines[1..].map(line => read_row(line))
+  summary = rows.pop() else panic("expected a row")
+  expect_parts(rows.filter(row => row.name != "padding"), exercise.record)
+  expect_padding(rows.filter(row => row.name == "padding"), exercise.record)
+  expect_summary(summary, lines[0][30..], exercise.record)
+  if style is :offsets {
+    expect rows.all(row => row.bar.has('.') == (row.name == "padding"))
+  }
+}
+
+fn expect_parts(rows: [PrintedRow], record: CType) {
+  for row in rows {
+    expect row.span == span_by_the_rules(record, part_named(record, "v.{row.name}"))
+  }
+
+  // An array's scalars share the array's row.
+  for part in record.parts().filter(part => part.c_type is not :array(_, _)) {
+    expect rows.count(row => part.name == row.name or part.name.starts_with("{row.name}[")) == 1
+  }
+}
+
+// A byte is in one padding row for each record that holds it and has no member there.
+fn expect_padding(rows: [PrintedRow], record: CType) {
+  records = [record.whole()] + record.parts().filter(part => part.c_type is :record(_, _))
+  for byte in 0..=span_by_the_rules(record, record.whole()).size {
+    gaps = records.count(outer => {
+      is_covered(byte, record, [outer]) and not is_covered(byte, record, outer.children())
+    })
+
+    expect rows.count(row => row.span.offset <= byte < row.span.end()) == gaps
+  }
+}
+
+fn expect_summary(row: PrintedRow, ruler: Str, record: CType) {
+  expect row.name == "all of v" and row.span == span_by_the_rules(record, record.whole())
+  pitch = if row.span.size <= 16 { 3 } else if row.span.size <= 24 { 2 } else { 1 }
+  scalars = record.parts().filter(part => part.c_type is :scalar(_))
+  for byte in 0..row.span.size {
+    expect (row.bar[byte * pitch] != '.') == is_covered(byte, record, scalars)
+    if pitch == 3 or byte % 4 == 0 { expect ruler[byte * pitch..].cut(' ').0 == "{byte}" }
   }
 }

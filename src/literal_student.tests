@@ -2,8 +2,9 @@
 // says on top of that. It's written from those words, so it calls none of the code that it checks.
 // Words that it doesn't know change nothing, so a name that's reworded has to be read afresh here.
 import codec
-import ./c_types { CType, Kind, Member }
+import ./c_types { CType, Kind, Member, Part }
 import ./exercise { Answer, Exercise, Store }
+import ./layout { Span }
 
 type Student { lines: List<Text> }
 
@@ -17,6 +18,16 @@ pub fn work_by_the_words(exercise: Exercise, name: Str) -> List<Answer> {
     :total_size => Answer.number(student.size(exercise.record))
     :contents(stores) => Answer.bytes(student.bytes(exercise.record, stores))
   })
+}
+
+// Returns where a part is by the rules in `help`.
+pub fn span_by_the_rules(record: CType, part: Part) -> Span {
+  student = Student { lines: [] }
+  Span {
+    offset: student.offset(record, part.route, :asked),
+    size: student.size(part.c_type),
+    alignment: student.alignment(part.c_type),
+  }
 }
 
 fn Student.is_told(self, words: Str) -> Bool { @lines.any(line => line == words) }
