@@ -1,3 +1,4 @@
+import ./drawing
 import ./rules { Mistake }
 import ./samples { char, int, struct_of }
 
@@ -17,6 +18,11 @@ test "an exercise is small, and asks for an offset and the size" (
   expect exercise.questions.any(question => question is :offset_of(_))
   expect exercise.questions.has(:total_size)
   expect exercise.questions.any(question => question is :contents(_)) == (style is :bytes)
+}
+
+test "a record has some padding" (seed: Int, level: Level, style: Style) {
+  var rng = random.new(seed)
+  expect drawing.draw(generate(edit rng, level, style)).contains(" padding ")
 }
 
 test "a stored value fits its signed member" (seed: Int, level: Level) {

@@ -232,6 +232,23 @@ test "padding that another member of a union uses is drawn in hex, even if it's 
   })
 }
 
+test "nothing is marked before the last question, and every byte has to be given" with scenarios {
+  // short a; char b[5]; which ends in one byte of padding.
+  lines = typed_by(:real, 2, 1, 2).lines().last_items(3).map(line => "{line}")
+  [offset, size, bytes] = lines else panic("expected three answers")
+  given = each(bytes[..], bytes[..bytes.size - 3], "{bytes} 00"[..])
+  with_tool(() => {
+    output = run_command("--seed 2 --rounds 2", input: "skip\n{offset}\n{size}\n{given}\n").stdout
+    expect output.contains("? {given}\n\n{if given == bytes { "Correct." } else { "Not quite." }}")
+
+    slipped = run_command("--seed 2 --rounds 2", input: "skip\n77\n88\n{given}\n").stdout
+    expect slipped.cut_text("Bytes of v?").0
+        .replace("? 77", "? {offset}")
+        .replace("? 88", "? {size}")
+      == output.cut_text("Bytes of v?").0
+  })
+}
+
 test "too many bytes are wrapped below the correct ones" with scenarios {
   with_tool(() => {
     output = run_command("--seed 1", input: "skip\n0\n0\n{"11".repeat(16)}2233\n").stdout

@@ -49,3 +49,10 @@ test "the level only rises when a simpler record can't show the mistake" (seed: 
   harder = search([:one(:union_as_struct)], 1, :offsets, edit rng)
   expect harder.exercise.record.parts().any(part => part.c_type is :record(:union, _))
 }
+
+test "if no exercise separates all the suspects, just those that it does are listed" {
+  var rng = random.new(1)
+  hidden = Rules.two(:no_padding, :no_trailing_padding)
+  probe = search([:one(:no_padding), hidden, :one(:union_as_struct)], 1, :offsets, edit rng)
+  expect probe.told_apart == [:one(:no_padding), :one(:union_as_struct)]
+}

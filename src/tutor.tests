@@ -42,3 +42,21 @@ test "a correct answer ends the inquiry" {
   expect lesson.mark(second.exercise, second.exercise.answers(:real)) == :correct
   expect lesson.next_exercise().told_apart == []
 }
+
+test "ordinary exercises take turns between offsets and bytes" (seed: Int, level: Level) {
+  var lesson = Tutor.new(seed, level)
+  for at in 0..4 {
+    exercise = lesson.next_exercise().exercise
+    expect exercise.questions.any(question => question is :contents(_)) == (at % 2 == 1)
+    _ = lesson.mark(exercise, exercise.answers(:real))
+  }
+}
+
+test "an exercise that isn't marked changes neither the progress nor the explanations" {
+  var lesson = Tutor.new(5, 1)
+  first = lesson.next_exercise().exercise
+  :explained(suspects, 1) = lesson.mark(first, first.answers(:one(:no_trailing_padding)))
+    else panic("expected an explanation")
+  for _ in 0..3 { expect lesson.next_exercise().told_apart == suspects }
+  expect lesson.progress.answered == 1 and lesson.progress.level == 1
+}

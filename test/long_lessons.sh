@@ -15,3 +15,13 @@ yes skip | "$PROGRAM" --seed 9 2> errors | head -n 500 > first
 yes skip | "$PROGRAM" --seed 9 | head -n 500 > second
 cmp first second
 test ! -s errors
+
+# The exit code tells a closed output from one that fails, and from input that can't be read.
+yes skip | { "$PROGRAM" --seed 9 || echo $? > code; } | head -n 1 > /dev/null
+test "$(cat code)" = 141
+test "$("$PROGRAM" < . > /dev/null 2> errors || echo $?)" = 1
+grep -q '^padding-tutor: ' errors
+if [ -w /dev/full ]; then
+  test "$("$PROGRAM" < /dev/null > /dev/full 2> errors || echo $?)" = 1
+  grep -q '^padding-tutor: ' errors
+fi
