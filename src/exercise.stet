@@ -53,6 +53,7 @@ fn contents(record: CType, layout: Layout, stores: [Store], rules: Rules) -> Lis
 
   var memory = List.filled(layout.size, u8(0))
   for done, store in stores {
+    // Memory is right after each assignment, which is how C gets there too.
     invariant if rules is :real { abi.is_memory_after(memory, stores[..done], layout) }
 
     span = layout.find(stored_route(record, store.part.route, rules))

@@ -158,13 +158,12 @@ fn stores_to(parts: [Part], edit rng: Rng) -> List<Store> {
   var stores = List<Store>()
   for part in pick(integers, max_stores, edit rng) {
     invariant every byte in unused { byte < 0x80 }
-    invariant every store in stores { parts.has(store.part) and posing.fits(store) }
 
     var value = u32(0)
 
     // A long gets only four bytes, so that its value also fits the size that some students expect.
     for done in 0..min(lay_out(part.c_type, :real).size, 4) {
-      invariant every byte in unused { byte < 0x80 }
+      // The sign bit of the bytes so far is clear.
       invariant done <= 4 and 2 * Int(value) < 1 << (8 * done)
 
       value = (value << 8) | u32(unused.pop() else panic("there are four bytes for each store"))

@@ -130,7 +130,6 @@ pub fn Layout.find(self, route: [Size]) -> Span {
 
   [step, ..] = route else return Span { offset: 0, size: @size, alignment: @alignment }
   proof abi.locate_in_stages(self, [step], route[1..])
-  prove route == [step] + route[1..]
   match @inside {
     :nothing => panic("a route can't enter a scalar")
     :elements(element) => element.find(route[1..]).moved_by(step * element.size)

@@ -25,7 +25,6 @@ pub fn show(answer: Answer) -> Text {
 fn show_byte(byte: u8) -> Text {
   claim is_listing(result, [byte])
 
-  proof codec.hex_digits_match_bytes([byte])
   codec.hex([byte])
 }
 

@@ -12,25 +12,13 @@ pub proof fn part_is_in_place(c_type: CType, whole: Layout, route: [Int]) {
       and part.offset % part.layout.alignment == 0
   }
 
-  step = route.last() else return
+  if route.size == 0 { return }
   above = route[..route.size - 1]
   part_is_in_place(c_type, whole, above)
   outer_type = type_at(c_type, above) else return
   outer = locate(whole, above) else return
-  if outer_type is :array(element_type, length)
-      and outer.layout.inside is :elements(element)
-      and 0 <= step < length {
+  if outer_type is :array(element_type, _) and outer.layout.inside is :elements(element) {
     size_is_aligned(element_type, element)
-    multiple_is_aligned(element.size, step, element.alignment)
-    prove step * element.size + element.size <= element.size * length
-  }
-
-  if outer_type is :record(_, _)
-      and outer.layout.inside is :members(placed)
-      and 0 <= step < placed.size {
-    prove placed[step].offset % placed[step].layout.alignment == 0
-    prove placed[step].layout.alignment <= outer.layout.alignment
-    prove outer.offset % placed[step].layout.alignment == 0
   }
 }
 
@@ -48,7 +36,6 @@ pub proof fn parts_are_apart(c_type: CType, whole: Layout, first: [Int], second:
 
   part_is_inside_outer(c_type, whole, first, fork + 1)
   part_is_inside_outer(c_type, whole, second, fork + 1)
-  prove first[..fork + 1][..fork] == first[..fork] and second[..fork + 1][..fork] == first[..fork]
   part_is_in_place(c_type, whole, first[..fork])
   outer = locate(whole, first[..fork]) else return
   if outer.layout.inside is :members(placed) and has_abi_offsets(:struct, placed) {
@@ -64,16 +51,10 @@ proof fn part_is_inside_outer(c_type: CType, whole: Layout, route: [Int], depth:
     and outer.offset <= part.offset
     and part.offset + part.layout.size <= outer.offset + outer.layout.size
 
-  part_is_in_place(c_type, whole, route)
   if depth == route.size { return }
   above = route[..route.size - 1]
-  step = route[route.size - 1]
   part_is_inside_outer(c_type, whole, above, depth)
-  prove above[..depth] == route[..depth]
   part_is_in_place(c_type, whole, above)
-  outer_type = type_at(c_type, above) else return
-  outer = locate(whole, above) else return
-  part_is_in_place(outer_type, outer.layout, [step])
 }
 
 proof fn members_are_in_order(placed: [Placed], earlier: Int, later: Int) {
@@ -89,15 +70,7 @@ proof fn size_is_aligned(c_type: CType, layout: Layout) {
 
   if c_type is :array(element_type, length) and layout.inside is :elements(element) {
     size_is_aligned(element_type, element)
-    multiple_is_aligned(element.size, length, element.alignment)
   }
-}
-
-proof fn multiple_is_aligned(size: Int, count: Int, alignment: Int) {
-  require alignment > 0, size >= 0, count >= 0, size % alignment == 0
-  claim (count * size) % alignment == 0
-
-  index_splits(count * (size / alignment), 0, alignment)
 }
 
 // A route can be followed in two stages.
@@ -108,8 +81,5 @@ pub proof fn locate_in_stages(whole: Layout, first: [Int], rest: [Int]) {
       and part.layout == inner.layout
   }
 
-  if rest.size > 0 {
-    locate_in_stages(whole, first, rest[..rest.size - 1])
-    prove (first + rest)[..first.size + rest.size - 1] == first + rest[..rest.size - 1]
-  }
+  if rest.size > 0 { locate_in_stages(whole, first, rest[..rest.size - 1]) }
 }

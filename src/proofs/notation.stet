@@ -9,37 +9,17 @@ proof fn blanks_are_trimmed(text: Str) {
   claim every number: Int {
     if spelling.is_numeral_and_blanks(text, number) { spelling.numeral(text.trim_end()) == number }
   }
-
-  prove text.trim_end() == text.bytes[..text.trim_end().size]
-  prove every end in 0..=text.size {
-    if spelling.numeral(text.bytes[..end]) is not none {
-      end > 0 and not spelling.is_blank(text[end - 1])
-    }
-  } by {
-    numeral_ends_in_a_digit(text.bytes[..end])
-  }
-}
-
-proof fn numeral_ends_in_a_digit(text: [u8]) {
-  claim if spelling.numeral(text) is not none {
-    text.size > 0 and digit_of(text[text.size - 1]) < 16
-  }
 }
 
 proof fn tidy_text_is_unchanged(text: [u8]) {
   require text.size > 0, every c in text { c is not 'A'..='Z' }
   require digit_of(text[0]) < 16, digit_of(text[text.size - 1]) < 16
   claim text.trim().lower_ascii() == text
-
-  prove text.trim() == text
 }
 
 proof fn decimal_is_spelled(text: [u8], number: Int) {
   require 0 <= number <= Int.max_value(), text == signed_decimal(number)
   claim spelling.spells_number(text.trim().lower_ascii(), number)
-
-  number_reads_back(number, 0)
-  tidy_text_is_unchanged(text)
 }
 
 proof fn joined_pairs_are_a_listing(pairs: [Text], bytes: [u8]) {
@@ -47,11 +27,7 @@ proof fn joined_pairs_are_a_listing(pairs: [Text], bytes: [u8]) {
   claim if bytes.size > 0 { is_listing(pairs.join(" "), bytes) }
 
   last = bytes.size - 1
-  if last > 0 {
-    joined_pairs_are_a_listing(pairs[..last], bytes[..last])
-    prove pairs.join(" ") == pairs[..last].join(" ") + " " + pairs[last]
-    prove is_listing(pairs[last], [bytes[last]])
-  }
+  if last > 0 { joined_pairs_are_a_listing(pairs[..last], bytes[..last]) }
 }
 
 proof fn listing_is_spelled(text: [u8], bytes: [u8]) {
@@ -59,19 +35,8 @@ proof fn listing_is_spelled(text: [u8], bytes: [u8]) {
   claim spelling.spells_bytes(text, bytes)
 
   prove spelling.hex_byte(text[0], text[1]) == bytes[0]
-  prove spelling.lone_byte(text[..2]) == bytes[0]
 
-  if bytes.size == 1 {
-    prove spelling.words_of(text) == [text]
-    return
-  }
-
-  prove every at, byte in bytes[1..] {
-    spelling.hex_byte(text[3 * (at + 1)], text[3 * (at + 1) + 1]) == byte
-  }
+  if bytes.size == 1 { return }
 
   listing_is_spelled(text[3..], bytes[1..])
-  prove text.find_where(c => spelling.is_separator(c)) == 2
-  prove spelling.words_of(text) == [text[..2]] + spelling.words_of(text[3..])
-  flat_map_join([text[..2]], spelling.words_of(text[3..]), word => spelling.bytes_of(word))
 }
