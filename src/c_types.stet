@@ -48,6 +48,13 @@ fn add_parts_of(outer: Part, record: ProofOnly<CType>, edit parts: List<Part>) {
 
 // Returns the members of a record or the elements of an array.
 pub fn Part.children(self) -> List<Part> {
+  claim every at, child in result { child.route == @route + [at] }
+  claim result.size == match @c_type {
+    :scalar(_) => 0
+    :array(_, length) => length
+    :record(_, members) => members.size
+  }
+
   claim every record: CType {
     if is_part_of(self, record) {
       every child in result { is_part_of(child, record) }

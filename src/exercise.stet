@@ -77,6 +77,7 @@ fn stored_route(record: CType, route: [Size], rules: Rules) -> List<Size> {
 }
 
 fn encode(value: u32, size: Size, rules: Rules) -> List<u8> {
+  claim result.size == size
   claim if rules is :real {
     every at, byte in result { byte == Int(value) / pow256(at) % 256 }
   }
