@@ -28,6 +28,8 @@
 - A line that can't be read as an answer is asked again, and doesn't count as wrong.
 - A word such as `0x1234` isn't read as bytes, since it doesn't say which one comes first.
 - `..`, `__` and `--` each stand for one whole byte of 00. So `6..0` isn't read, and is asked again.
+- A number may have a `+`, and end in `b`, `byte` or `bytes`. `0x1b` is 27, and `010` is ten.
+- A lone byte may have one digit, or `0x`. Spaces, tabs, commas, `|`, `[]` and `{}` separate bytes.
 - Every byte has to be given, trailing padding too. Too few or too many is a wrong answer.
 - Explanations carry over from one wrong exercise to the next. They're dropped after a correct
   one, or when none of them fits the latest answers, which are then diagnosed by themselves.

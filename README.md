@@ -55,23 +55,48 @@ scalars and arrays, 2 adds nested structs and unions, and 3 nests them more deep
 The tutor knows 17 misunderstandings, which src/rules.stet lists, and also tries them two at a time.
 
 ## What's proved
-These hold for every record and every answer, provided that working out the answers doesn't crash.
-- An exercise is marked correct exactly when its answers equal those under the real rules.
-- Under the real rules, each member's offset in its record, and each size and alignment, is what the
-  System V ABI requires, at any depth of nesting.
+These hold for every record, answer and line, provided that the tutor doesn't crash or hang.
+
+**The correct answers**
+- Each offset and size that a student is marked against is what the System V ABI requires, at any
+  depth of nesting. Every part is aligned and inside `v`, and only a union makes two parts overlap.
+- Each byte that a student is marked against is zero, or else is that of the last assignment to
+  cover it, with the least significant byte first.
+- A question's name for a part, such as `b[1].c`, leads to the part that it's marked by. Each
+  assigned value fits its member.
+- These proofs stop at src/abi.stet and src/posing.stet, which are our reading of the ABI and of C.
+  That a compiler agrees is only tested.
+
+**Reading and marking**
+- A line is read as an answer exactly when it spells that answer, by the rules in src/spelling.stet.
+  Such a line is never asked again or taken for a command.
+- Every correct answer, typed as the tutor shows it, is read as that answer.
+- Every finished exercise is marked on the answers that were read. Its feedback begins with
+  "Correct." if they're all correct, and otherwise with "Not quite."
+- These proofs begin once a line has come from the input, and stop before the feedback is written.
+
+**Diagnosis**
 - An explanation is offered only if it reproduces every answer, in each exercise that it's said to
   cover. Answers are called unexplained only if no explanation on the tutor's list reproduces them.
+- Every explanation on that list that fits those exercises is offered, except that pairs are left
+  out if a single misunderstanding fits.
 - The explanations that an exercise is chosen for are all still suspected. Each gives wrong answers
   to it, and no two give the same ones.
+- These proofs are about the mistaken rules as the code has them, and not about their names.
 
 ## What's only tested
-- Adding up nested offsets, the contents of bytes, and the drawing's numbers. A script has gcc
-  answer 120 of the built tutor's exercises and confirm their drawings.
-- That each row of a drawing shows the bytes that the student was marked against.
-- Reading what the student types, and printing the tutor's decisions as they were made.
+- That a compiler agrees. On any machine, the tutor has to give gcc's recorded answers to the 32
+  exercises in test/gcc_answers.txt. Where there's gcc on x86-64 Linux, a script confirms that file,
+  and has gcc answer 120 of the built tutor's exercises and confirm their drawings.
+- That the printed C and questions are the exercise that's marked. Tests read them back.
+- The drawing. Tests read back its numbers, padding, ruler and bytes, and compare them with a plain
+  model of the layout and with the bytes that were marked.
+- Getting lines from the input, the commands, and printing the corrections and the tutor's decisions.
 - That each mistaken rule does what its name says. A simulated student works generated exercises by
   the printed words of every name and pair. Each rule also has an example worked by hand, and gcc's
   own flags act out three of them.
 - That the search finds an exercise that separates the explanations. It does for any two single
   misunderstandings, and simulated students are diagnosed for each one and each pair, apart from
   two pairs in which one hides the other.
+- Levels, scores and exit codes, and that long lessons and odd input cause no crash. Indexes and
+  arithmetic that aren't proved safe are checked at run time.
