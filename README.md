@@ -70,7 +70,8 @@ These hold for every record, answer and line, provided that the tutor doesn't cr
 **Reading and marking**
 - A line is read as an answer exactly when it spells that answer, by the rules in src/spelling.stet.
   Such a line is never asked again or taken for a command.
-- Every correct answer, typed as the tutor shows it, is read as that answer.
+- Every correct answer, typed as the tutor shows it, is read as that answer. This leaves out empty
+  records, which the generator is proved never to make.
 - Every finished exercise is marked on the answers that were read. Its feedback begins with
   "Correct." if they're all correct, and otherwise with "Not quite."
 - These proofs begin once a line has come from the input, and stop before the feedback is written.

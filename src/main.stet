@@ -5,6 +5,7 @@ import printf
 import ./exercise { Answer, Exercise, Question }
 import ./generator { Level }
 import ./notation
+import ./posing
 import ./spelling
 import ./tutor { Tutor }
 import ./wording
@@ -29,6 +30,9 @@ type Interruption = skipped | quit
 claim before ask_all(exercise, _) {
   last wording.heading(_, _, probe) returned _ and probe.exercise == exercise
 }
+
+// Wherever an exercise comes from, its questions name the parts that they're marked by.
+claim before ask_all(exercise, _) { posing.are_well_posed(exercise.questions, exercise.record) }
 
 // Feedback is on the answers that were just given, and calls them correct exactly when they are.
 claim before wording.feedback(exercise, given, verdict) {
