@@ -143,6 +143,27 @@ test "a pair's name says which alignment the members are sorted by" with scenari
   )
 }
 
+test "two misunderstandings about the order of bytes are named together" with scenarios {
+  // short a[3]; int b; int c; with a[0] = 0x7e68 and a[2] = 0x7143.
+  expect_named(
+    "--seed 1",
+    "skip\n12\n16\n71 43 00 00 7e 68 00 00 31 45 3e 58 4c 48 1d 1a\n",
+    """
+      putting the most significant byte first
+          together with counting array elements from the end, in assignments only
+      """,
+  )
+}
+
+test "no advice is given while two misunderstandings about alignment fit as well" with scenarios {
+  with_tool(() => {
+    // char a; double b[2]; int c; short d; with b at 4, and v aligned like a.
+    output = run_command("--seed 60 --rounds 1", input: "12\n20\n26\n").stdout
+    expect output.contains("more than 4\n    together with aligning a record like its first member")
+    expect not output.contains("To review")
+  })
+}
+
 test "the README's lesson: two explanations fit, and the next exercise decides" with scenarios {
   both = "  * aligning a record like its first member\n  * forgetting trailing padding\n"
   with_tool(() => {
