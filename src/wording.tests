@@ -50,6 +50,25 @@ test "working by a name's words gives the answers that it's named for" (
   expect misnamed == []
 }
 
+// The claims about a diagnosis rely on `explanations`, so these students don't come from that list.
+test "an explanation is listed for anyone who follows two names" (seed: Int, level: Level) {
+  var rng = random.new(seed)
+  lesson = List.filled_by(4, at => generator.generate(edit rng, level, Style.all[at % 2]))
+  explained = explanations.map(rules => lesson.map(exercise => exercise.answers(rules)))
+
+  var missed = List<(Mistake, Mistake)>()
+  for at, first in Mistake.all {
+    for second in Mistake.all[at + 1..] {
+      // Each of these says how a record is aligned, so nobody can follow both.
+      if first is :aligned_to_size and second is :aligned_as_first { continue }
+      given = lesson.map(exercise => work_by_the_words(exercise, bullets([:two(first, second)])))
+      if not explained.has(given) { missed.push((first, second)) }
+    }
+  }
+
+  expect missed == []
+}
+
 test "every name fits in 80 columns" {
   expect bullets(explanations).lines().all(line => line.char_count() <= 80)
 }
