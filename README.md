@@ -52,7 +52,8 @@ means `00`. At any question, `help` shows the machine's rules, `skip` shows the 
 ends the lesson with a list of what to review. Two correct exercises in a row raise the level: 1 has
 scalars and arrays, 2 adds nested structs and unions, and 3 nests them more deeply.
 
-The tutor knows 17 misunderstandings, which src/rules.stet lists, and also tries them two at a time.
+The tutor knows 17 misunderstandings, which src/rules.stet lists, and also tries them two at a time,
+unless the two contradict each other or add up to another explanation.
 
 ## What's proved
 These hold for every record, answer and line, provided that the tutor doesn't crash or hang.

@@ -36,7 +36,8 @@ test "a mistake that would have spoiled a right answer isn't suspected" {
 
 test "two mistakes are suspected when one isn't enough" {
   attempt = attempt_at(struct_of([char(), double(), char()]), 12, 13)
-  expect suspects_after([attempt]) == [:two(:aligned_to_four, :no_trailing_padding)]
+  expect suspects_after([attempt])
+    == [:two(:aligned_to_four, :aligned_as_first), :two(:aligned_to_four, :no_trailing_padding)]
 }
 
 test "evidence that contradicts the past starts the inquiry again" {

@@ -88,10 +88,15 @@ fn member_alignment(members: [Layout], at: Size, rules: Rules) -> Alignment {
   member = members[at]
   if rules.has(:no_padding) { return 1 }
   if rules.has(:word_slots) { return 8 }
-  if rules.has(:widest_for_all) { return members.map(each => each.alignment).max() else 1 }
-  if rules.has(:aligned_to_four) { return min(member.alignment, 4) }
   if rules.has(:aligned_to_size) { return alignment_of_scalar_holding(member.size) }
-  member.alignment
+
+  alignment = if rules.has(:widest_for_all) {
+    members.map(each => each.alignment).max() else panic("the record has this member")
+  } else {
+    member.alignment
+  }
+
+  if rules.has(:aligned_to_four) { min(alignment, 4) } else { alignment }
 }
 
 table alignment_of_scalar_holding(size: Size) -> Alignment {
@@ -107,7 +112,10 @@ fn record_alignment(members: [Layout], rules: Rules) -> Alignment {
       and (result == 1 or any member in members { member.alignment == result })
   }
 
-  if rules.has(:aligned_as_first) and members.first() is some(first) { return first.alignment }
+  if rules.has(:aligned_as_first) and not members.is_empty() {
+    return member_alignment(members, 0, rules)
+  }
+
   var alignment: Alignment = 1
   for at in 0..members.size {
     alignment = max(alignment, member_alignment(members, at, rules))

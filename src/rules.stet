@@ -1,6 +1,5 @@
 // The misunderstandings that the tutor knows, and the sets of rules that a student might follow.
 
-// Two mistakes on the same topic contradict each other, so a student holds at most one of them.
 type Topic = alignment | record_end | unions | member_order | scalar_sizes | origin | byte_order
 
 // A student who does just what a title says has to get the answers that the mistake gives.
@@ -43,16 +42,27 @@ pub fn Rules.mistakes(self) -> List<Mistake> {
   }
 }
 
-// Every mistake, and every two that don't contradict each other.
+// Every mistake, and every two that make a pair.
 pub const explanations: List<Rules> = list_explanations()
 
 fn list_explanations() -> List<Rules> {
   var all = Mistake.all.map(mistake => Rules.one(mistake))
   for at, first in Mistake.all {
     for second in Mistake.all[at + 1..] {
-      if first.topic != second.topic { all.push(:two(first, second)) }
+      if is_pair(first, second) { all.push(:two(first, second)) }
     }
   }
 
   all
+}
+
+// Two mistakes on one topic contradict each other, or add up to another explanation, unless they
+// have a row here. `first` is the one that's declared first.
+table is_pair(first: Mistake, second: Mistake) -> Bool {
+  :widest_for_all  | :aligned_to_four  => true
+  :aligned_to_four | :aligned_as_first => true
+  :listed_backward | :digits_reversed  => true
+  :array_reversed  | _                 => true
+  _                | :array_reversed   => true
+  _                | _                 => first.topic != second.topic
 }
