@@ -164,6 +164,36 @@ test "no advice is given while two misunderstandings about alignment fit as well
   })
 }
 
+// Expects this advice after the exercise, and again in the list of what to review.
+fn expect_advised(options: Str, input: Str, advice: Str) {
+  with_tool(() => {
+    expect run_command(options, input: input).stdout.count(advice) == 2
+  })
+}
+
+test "advice doesn't say that the widest member aligns a record" with scenarios {
+  // int a; short b; short c; short d[5]; is aligned like a, though d is wider.
+  expect_advised("--seed 58", "4\n16\n24\n", "The most aligned member aligns the record.")
+}
+
+test "advice doesn't say that the bytes of any element are reversed" with scenarios {
+  // An element of char d[2][3] is a row, and reversing it is the very mistake.
+  expect_advised(
+    "--seed 12 --level 2",
+    "skip\n4\n12\n1e 38 6f 4b 17 7d 00 00 00 00 00 00\n",
+    "Only the bytes within an integer are reversed.",
+  )
+}
+
+test "advice doesn't count an outer record's offset twice" with scenarios {
+  // v.c is drawn at 16 and v.c.e at 24, and v.c.e.f is at 24, not 40.
+  expect_advised(
+    "--seed 5 --level 3",
+    "0\n0\n24\n40\n",
+    "add the offset in v of the record that declares the member.",
+  )
+}
+
 test "the README's lesson: two explanations fit, and the next exercise decides" with scenarios {
   both = "  * aligning a record like its first member\n  * forgetting trailing padding\n"
   with_tool(() => {
