@@ -1,4 +1,5 @@
 import random
+import ./advice_reader { untrue_sentences }
 import ./generator { Style }
 import ./literal_student { work_by_the_words }
 import ./rules { explanations }
@@ -67,6 +68,12 @@ test "an explanation is listed for anyone who follows two names" (seed: Int, lev
   }
 
   expect missed == []
+}
+
+test "all advice is true of any record" (seed: Int, level: Level, style: Style) {
+  var rng = random.new(seed)
+  exercise = generator.generate(edit rng, level, style)
+  expect Mistake.all.flat_map(mistake => untrue_sentences(advice(mistake), exercise)) == []
 }
 
 test "every name fits in 80 columns" {
