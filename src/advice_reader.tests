@@ -9,14 +9,12 @@ import ./literal_student { span_by_the_rules, work_by_the_words }
 type Fact =
   | members_follow_in_order
   | members_start_together
-  | aligned_like_widest_member
   | aligned_like_most_aligned_member
   | aligned_like_widest_scalar
   | size_is_rounded_to_alignment
   | words_are_eight
-  | all_outer_offsets_add_up
+  | offsets_add_up
   | elements_ascend
-  | elements_are_reversed_inside
   | integers_are_little_endian
 
 table meaning(sentence: Str) -> Fact? {
@@ -27,16 +25,16 @@ table meaning(sentence: Str) -> Fact? {
   "Members stay in place"                     => :members_follow_in_order
   "A union's members share their bytes"       => :members_start_together
   "All of them start where the union does"    => :members_start_together
-  "The widest member aligns the whole record" => :aligned_like_widest_member
+  "The most aligned member aligns the record" => :aligned_like_most_aligned_member
   "A record is aligned like its most aligned member, wherever that member is" => :aligned_like_most_aligned_member
   "However large an array or record is, it's aligned like its widest scalar" => :aligned_like_widest_scalar
   "A record's size is rounded up to its alignment, so arrays of it stay aligned" => :size_is_rounded_to_alignment
   "A record's size is only rounded up to its own alignment, which may be under 8" => :size_is_rounded_to_alignment
   "On x86-64, a long, a double and a pointer are each aligned to 8" => :words_are_eight
   "On x86-64 Linux, a long and a pointer each take 8 bytes" => :words_are_eight
-  "For an offset in v, add the offset of each record that the member is inside" => :all_outer_offsets_add_up
+  "For an offset in v, add the offset in v of the record that declares the member" => :offsets_add_up
   "Element 0 has the lowest address"          => :elements_ascend
-  "Only the bytes within an element are reversed" => :elements_are_reversed_inside
+  "Only the bytes within an integer are reversed" => :integers_are_little_endian
   "x86-64 is little-endian: an integer's least significant byte comes first" => :integers_are_little_endian
   "Little-endian reverses the bytes within each integer" => :integers_are_little_endian
   "Start at offset 0, with the first member's least significant byte" => :integers_are_little_endian
@@ -60,11 +58,6 @@ fn holds(fact: Fact, part: Part, exercise: Exercise) -> Bool {
   match (fact, part.c_type) {
     (:members_follow_in_order, :record(:struct, _)) => follow_in_order(inner, span.offset)
     (:members_start_together, :record(:union, _)) => inner.all(each => each.offset == span.offset)
-    (:aligned_like_widest_member, :record(_, _)) => {
-      inner.any(
-        each => each.alignment == span.alignment and inner.all(other => other.size <= each.size)
-      )
-    }
     (:aligned_like_most_aligned_member, :record(_, _)) => {
       inner.map(each => each.alignment).max() == span.alignment
     }
@@ -77,19 +70,11 @@ fn holds(fact: Fact, part: Part, exercise: Exercise) -> Bool {
     }
     (:words_are_eight, :scalar(:long | :double | :pointer)) =>
       span.size == 8 and span.alignment == 8
-    (:all_outer_offsets_add_up, :record(_, _)) => {
-      outers = record.parts().filter(each => {
-        each.c_type is :record(_, _) and each.route == part.route.first_items(each.route.size)
-      })
-
-      start = outers.sum(each => span_by_the_rules(record, each).offset)
+    (:offsets_add_up, :record(_, _)) => {
       alone = part.c_type.whole().children().map(child => span_by_the_rules(part.c_type, child))
-      alone.map(each => start + each.offset) == inner.map(each => each.offset)
+      alone.map(each => span.offset + each.offset) == inner.map(each => each.offset)
     }
     (:elements_ascend, :array(_, _)) => follow_in_order(inner, span.offset)
-    (:elements_are_reversed_inside, _) if part.name.ends_with("]") => {
-      inner.map(each => -each.offset).is_sorted()
-    }
     (:integers_are_little_endian, :scalar(_)) => is_little_endian(part, span, exercise)
     else => true  // The fact isn't about this kind of part.
   }

@@ -123,7 +123,7 @@ table how_combined(first: Mistake, second: Mistake) -> Str? {
 table advice(mistake: Mistake) -> Str {
   :no_padding          => "Each member starts at a multiple of its alignment, even if that leaves a gap."
   :word_slots          => "A member only needs a multiple of its own alignment, so small ones share a word."
-  :widest_for_all      => "The widest member aligns the whole record. Each member keeps its own alignment."
+  :widest_for_all      => "The most aligned member aligns the record. Each member keeps its own alignment."
   :aligned_to_four     => "On x86-64, a long, a double and a pointer are each aligned to 8."
   :aligned_to_size     => "However large an array or record is, it's aligned like its widest scalar."
   :aligned_as_first    => "A record is aligned like its most aligned member, wherever that member is."
@@ -132,11 +132,11 @@ table advice(mistake: Mistake) -> Str {
   :union_as_struct     => "A union's members share their bytes. All of them start where the union does."
   :reordered           => "C keeps a struct's members in the order that they're declared."
   :four_byte_words     => "On x86-64 Linux, a long and a pointer each take 8 bytes."
-  :inner_offsets       => "For an offset in v, add the offset of each record that the member is inside."
+  :inner_offsets       => "For an offset in v, add the offset in v of the record that declares the member."
   :big_endian          => "x86-64 is little-endian: an integer's least significant byte comes first."
   :record_reversed     => "Little-endian reverses the bytes within each integer. Members stay in place."
   :listed_backward     => "Start at offset 0, with the first member's least significant byte."
-  :array_reversed      => "Element 0 has the lowest address. Only the bytes within an element are reversed."
+  :array_reversed      => "Element 0 has the lowest address. Only the bytes within an integer are reversed."
   :digits_reversed     => "Byte order moves whole bytes, which are pairs of digits: 0x1234 is 34 12."
 }
 

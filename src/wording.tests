@@ -76,6 +76,7 @@ test "all advice is true of any record" (seed: Int, level: Level, style: Style) 
   expect Mistake.all.flat_map(mistake => untrue_sentences(advice(mistake), exercise)) == []
 }
 
-test "every name fits in 80 columns" {
+test "every name and all advice fits in 80 columns" {
+  expect Mistake.all.all(mistake => advice(mistake).char_count() <= 80)
   expect bullets(explanations).lines().all(line => line.char_count() <= 80)
 }
