@@ -6,6 +6,7 @@ import ./exercise { Answer, Exercise, Question }
 import ./generator { Level }
 import ./notation
 import ./posing
+import ./rules { explanations }
 import ./spelling
 import ./tutor { Tutor }
 import ./wording
@@ -40,6 +41,17 @@ claim before wording.feedback(exercise, given, verdict) {
     and asked == exercise
     and answers == given
     and (verdict is :correct) == (given == exercise.answers(:real))
+}
+
+// Wherever a verdict comes from, feedback names only what reproduces those answers, and doesn't
+// call them unexplained if something does.
+claim before wording.feedback(exercise, given, verdict) {
+  match verdict {
+    :correct => true
+    :explained(named, _) => named.size > 0
+      and every rules in named { exercise.answers(rules) == given }
+    :unexplained => every rules in explanations { exercise.answers(rules) != given }
+  }
 }
 
 fn main() -> u8 {
