@@ -26,6 +26,11 @@ pub fn Inquiry.consider(edit self, take attempt: Attempt) {
   // The evidence holds nothing but the student's own attempts.
   claim @evidence == [old attempt] or @evidence == old @evidence + [old attempt]
 
+  // Earlier attempts are only dropped if nothing explains them together with this one.
+  claim every rules in explanations {
+    if explains(rules, old @evidence + [old attempt]) { @evidence == old @evidence + [old attempt] }
+  }
+
   fitting = explanations.filter(rules => attempt.exercise.answers(rules) == attempt.given)
   consistent = fitting.filter(rules => @candidates.has(rules))
   if consistent.is_empty() {

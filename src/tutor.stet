@@ -28,6 +28,12 @@ pub fn Tutor.next_exercise(edit self) -> Probe {
   // The exercise is only said to be about explanations that are still suspected.
   claim every rules in result.told_apart { (old @inquiry).suspects().has(rules) }
 
+  // Nobody is suspected of a mistake without answers that it reproduces.
+  claim @inquiry.evidence == old @inquiry.evidence
+  claim every rules in result.told_apart {
+    @inquiry.evidence.size > 0 and inquiry.explains(rules, @inquiry.evidence)
+  }
+
   style: Style = if @exercises_set % 2 == 0 { :offsets } else { :bytes }
   @exercises_set += 1
   probe.search(@inquiry.suspects(), @progress.level, style, edit @rng)
@@ -47,6 +53,14 @@ pub fn Tutor.mark(edit self, exercise: Exercise, given: [Answer]) -> Verdict {
     exercises_covered == @inquiry.evidence.size and every rules in suspects {
       every attempt in @inquiry.evidence { attempt.exercise.answers(rules) == attempt.given }
     }
+  }
+
+  // A wrong exercise counts as evidence once, and a correct one clears the student.
+  claim if result is :correct {
+    @inquiry.evidence == []
+  } else {
+    @inquiry.evidence == [Attempt { exercise, given }]
+      or @inquiry.evidence == old @inquiry.evidence + [Attempt { exercise, given }]
   }
 
   // A rival that fits as well is named too, unless it's a pair and a single mistake is enough.
