@@ -3,7 +3,13 @@
 ## Open questions about the spec
 - **Does "aligning by whole size" also round a record's own size?** The tutor reads it as being
   about where members go. A record's size is still rounded to its most aligned member, so
-  `int a; char b; char c[3];` has `c` at 8 and takes 12 bytes, and not 16.
+  `int a; char b; char c[3];` has `c` at 8 and takes 12 bytes, and not 16. A student who
+  reads it the other way is told that they also round every size up to 8 (`--seed 139`, with 3, 8
+  and 16). The owner chose this name and its answers. A line below the name could say which is meant.
+- **Should the greeting give the level too?** It says "--seed 11 repeats this lesson" even after
+  `--level 3`, as the owner's examples have it, though that seed alone sets another lesson.
+- **Should the closing review drop a misunderstanding that later answers rule out?** It lists each
+  one that was ever the only one left, even if a pair then explains that exercise and the next.
 
 ## Rules that must always hold
 1. If my answer is correct, it's accepted. If it isn't, I'm not told that it is.
@@ -13,11 +19,12 @@
 4. An exercise that's meant to tell misunderstandings apart really has different answers under them.
 5. The drawing shows the same layout that I was marked against, and none of its rows disagrees with
    the bytes that I was marked against.
+6. The advice that I'm given is true of every record.
 
 ## Other rules that a student would notice
 - A name's words change only what they mention. Everything else goes by the rules in `help`.
-- Two misunderstandings are named as a pair only if no single one reproduces the answers. Where
-  their names leave open how they combine, a line below them says.
+- Two misunderstandings are named as a pair only if no single one reproduces the answers to all the
+  exercises that it's said to cover. Where their names leave open how they combine, a line says.
 - In a question about bytes, `v` starts as zeros, and each line changes only the bytes of what it
   assigns. So padding in one member of a union can hold bytes that were assigned to another.
 - In a drawing that shows bytes, padding is in hex where another member of a union uses the byte,
@@ -33,12 +40,13 @@
 - Every byte has to be given, trailing padding too. Too few or too many is a wrong answer.
 - Explanations carry over from one wrong exercise to the next. They're dropped after a correct
   one, or when none of them fits the latest answers, which are then diagnosed by themselves.
-- Advice is given only when one explanation is left. Follow-ups on it go on until one is right.
+- Advice is given only when one explanation is left. Follow-ups on it go on until it's dropped.
+- The closing review lists just the explanations that advice was given for.
 - A follow-up may be harder than the student's level, if nothing simpler separates the explanations.
   If no exercise is found that separates them all, the tutor lists just those that its choice does.
 - Ordinary exercises take turns between offsets and bytes. Each record has some padding, and is at
   most 48 bytes, or 16 if its bytes are asked for.
 - A skipped or unfinished exercise isn't scored, and changes neither the level nor the explanations.
-- A seed repeats a lesson only if the answers are the same too, since they steer it.
+- A seed repeats a lesson only if the level and the answers are the same too, since they steer it.
 - The exit code is 0 whatever the score, 2 for a bad option, 1 if input or output fails, and 141 if
-  the output is closed. Nothing is saved between lessons.
+  the output is closed. It's 101 if `--help` can't be written. Nothing is saved between lessons.

@@ -64,7 +64,7 @@ These hold for every record, answer and line, provided that the tutor doesn't cr
 - Each byte that a student is marked against is zero, or else is that of the last assignment to
   cover it, with the least significant byte first.
 - A question's name for a part, such as `b[1].c`, leads to the part that it's marked by. Each
-  assigned value fits its member.
+  assigned value fits its member. That no two members share a name is only tested.
 - These proofs stop at src/abi.stet and src/posing.stet, which are our reading of the ABI and of C.
   That a compiler agrees is only tested.
 
@@ -82,8 +82,8 @@ These hold for every record, answer and line, provided that the tutor doesn't cr
   cover. Answers are called unexplained only if no explanation on the tutor's list reproduces them.
 - Every explanation on that list that fits those exercises is offered, except that pairs are left
   out if a single misunderstanding fits.
-- The explanations that an exercise is chosen for are all still suspected. Each gives wrong answers
-  to it, and no two give the same ones.
+- Each explanation that an exercise is chosen for reproduces the student's latest marked answers,
+  which were wrong. Each gives wrong answers to the new exercise, and no two give the same ones.
 - These proofs are about the mistaken rules as the code has them, and not about their names.
 
 ## What's only tested
@@ -97,8 +97,11 @@ These hold for every record, answer and line, provided that the tutor doesn't cr
 - That each mistaken rule does what its name says. A simulated student works generated exercises by
   the printed words of every name and pair. Each rule also has an example worked by hand, and gcc's
   own flags act out three of them.
+- That the tutor's list leaves out no pair. It explains a simulated student who follows any two
+  names, apart from aligning a record both by its whole size and like its first member.
+- That the advice is true. Tests take each sentence as a fact, and try it on generated records.
 - That the search finds an exercise that separates the explanations. It does for any two single
-  misunderstandings, and simulated students are diagnosed for each one and each pair, apart from
-  two pairs in which one hides the other.
+  misunderstandings, and simulated students are diagnosed for each one and each listed pair, apart
+  from two pairs in which one hides the other.
 - Levels, scores and exit codes, and that long lessons and odd input cause no crash. Indexes and
   arithmetic that aren't proved safe are checked at run time.
