@@ -1,6 +1,7 @@
 // These tests run the real main on a simulated machine.
 import server/scenarios { CommandResult, run_command }
 import ./rules { Rules, explanations }
+import ./wavering_student { typed_while_wavering }
 
 fn with_tool(scene: fn()) { scenarios.run(main, autostart: false, scene) }
 
@@ -389,6 +390,35 @@ test "the review keeps a misunderstanding that's still listed in a pair" with sc
     "1\n4\n16\n2\n16\n1b 1e 42 7d 71 39 5c 5a 00 00 00 00 00 00 00 00\n",
     [(:one(:aligned_to_four), 1)],
   )
+}
+
+// Works out what there is to review from the diagnoses on the screen, as a student would.
+fn review_by_the_diagnoses(screen: Str) -> List<(Text, Int)> {
+  var blamed = List<Text?>()  // What each wrong exercise counts toward.
+  for page in screen.cut_text("\nYou got").0.split_text("== Exercise") {
+    feedback = page.cut_text("\nNot quite.\n").1 else continue
+    listed = names_in(feedback)
+    covered = feedback.cut_text("\nYour answers to ").1?.cut(' ').0.to_int() else 1
+    blamed.push(if listed is [only] { only } else { none })
+    for at in blamed.size - covered..blamed.size {
+      if blamed[at] is some(name) and not listed.any(other => other.contains(name)) {
+        blamed[at] = none
+      }
+    }
+  }
+
+  var review = Map<Text, Int>()
+  for name in blamed.filter_map(name => name) { review.increment(name) }
+  review.map((name, count) => (name, count))
+}
+
+test "the review has just what no later diagnosis ruled out, in order" (seed: Int, level: Level)
+    with scenarios {
+  input = typed_while_wavering(seed, level, 30)
+  with_tool(() => {
+    output = run_command("--seed {seed} --level {level} --rounds 30", input: input).stdout
+    expect review_in(output) == review_by_the_diagnoses(output)
+  })
 }
 
 test "the screen names just what the tutor decided, within 80 columns" (
