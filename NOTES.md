@@ -8,8 +8,6 @@
   and 16). The owner chose this name and its answers. A line below the name could say which is meant.
 - **Should the greeting give the level too?** It says "--seed 11 repeats this lesson" even after
   `--level 3`, as the owner's examples have it, though that seed alone sets another lesson.
-- **Should the closing review drop a misunderstanding that later answers rule out?** It lists each
-  one that was ever the only one left, even if a pair then explains that exercise and the next.
 
 ## Rules that must always hold
 1. If my answer is correct, it's accepted. If it isn't, I'm not told that it is.
@@ -20,6 +18,8 @@
 5. The drawing shows the same layout that I was marked against, and none of its rows disagrees with
    the bytes that I was marked against.
 6. The advice that I'm given is true of every record.
+7. The closing review never blames an exercise on a misunderstanding that a later diagnosis of that
+   exercise ruled out, and it loses no other entry.
 
 ## Other rules that a student would notice
 - A name's words change only what they mention. Everything else goes by the rules in `help`.
@@ -41,7 +41,12 @@
 - Explanations carry over from one wrong exercise to the next. They're dropped after a correct
   one, or when none of them fits the latest answers, which are then diagnosed by themselves.
 - Advice is given only when one explanation is left. Follow-ups on it go on until it's dropped.
-- The closing review lists just the explanations that advice was given for.
+- In the closing review, an exercise counts toward the explanation that was the only one left after
+  it. It stops counting if a later diagnosis covers it too, and lists nothing that includes that
+  misunderstanding, alone or in a pair. It doesn't pass to another explanation.
+- A correct exercise, a skip, or a diagnosis that starts afresh takes nothing off the review.
+- The review lists the explanations that some exercise counts toward, in the order of the first one
+  that does. If there are none, the lesson ends with the score.
 - A follow-up may be harder than the student's level, if nothing simpler separates the explanations.
   If no exercise is found that separates them all, the tutor lists just those that its choice does.
 - Ordinary exercises take turns between offsets and bytes. Each record has some padding, and is at

@@ -9,8 +9,10 @@ pub type Progress {
   pub readonly level: Level,
   pub readonly answered: Size = 0,
   pub readonly correct: Size = 0,
-  // For each explanation, the number of exercises after which it was the only one left.
-  pub readonly findings: Map<Rules, Int> = Map(),
+  // How many exercises count toward each explanation. Those that the latest diagnosis covers are
+  // provisional, since the next one may cover them too.
+  settled: Map<Rules, Int> = Map(),
+  provisional: Map<Rules, Int> = Map(),
   streak: Size = 0,
 }
 
@@ -26,16 +28,31 @@ pub fn Progress.add_correct(edit self) {
   }
 }
 
-pub fn Progress.add_wrong(edit self, suspects: [Rules]) {
+pub fn Progress.add_wrong(edit self, suspects: [Rules], exercises_covered: Size) {
   @answered += 1
   @streak = 0
-  if suspects is [only] { @findings.increment(only) }
+
+  // A diagnosis that starts afresh says nothing of earlier exercises, and nor will any after it.
+  if exercises_covered == 1 {
+    @settled = @findings()
+    @provisional.clear()
+  }
+
+  @provisional.retain((found, _) => suspects.any(suspect => suspect.includes(found)))
+  if suspects is [only] { @provisional.increment(only) }
+}
+
+// Returns how many exercises count toward each explanation, in the order of the first that does.
+pub fn Progress.findings(self) -> Map<Rules, Int> {
+  var findings = @settled
+  for rules, count in @provisional { findings.get_or_insert(rules, 0) += count }
+  findings
 }
 
 test "two correct exercises in a row raise the level, up to the top" {
   var progress = Progress.new(1), levels = List<Int>()
   for is_correct in [true, false, true, true, true, true, true, true] {
-    if is_correct { progress.add_correct() } else { progress.add_wrong([]) }
+    if is_correct { progress.add_correct() } else { progress.add_wrong([], 1) }
     levels.push(progress.level)
   }
 
@@ -45,7 +62,33 @@ test "two correct exercises in a row raise the level, up to the top" {
 
 test "an explanation is only a finding once it has no rival" {
   var progress = Progress.new(1)
-  progress.add_wrong([:one(:no_padding), :one(:reordered)])
-  progress.add_wrong([:one(:reordered)])
-  expect progress.findings == Map.of_pairs([(Rules.one(:reordered), 1)])
+  progress.add_wrong([:one(:no_padding), :one(:reordered)], 1)
+  progress.add_wrong([:one(:reordered)], 2)
+  expect progress.findings() == Map.of_pairs([(Rules.one(:reordered), 1)])
+}
+
+test "findings are in the order of the first exercise that still counts" {
+  var progress = Progress.new(1)
+  progress.add_wrong([:one(:no_padding)], 1)
+  progress.add_wrong([:one(:reordered)], 1)
+  progress.add_wrong([:two(:aligned_to_four, :no_trailing_padding)], 2)
+  progress.add_wrong([:one(:no_padding)], 1)
+  progress.add_wrong([:two(:word_slots, :big_endian)], 2)
+  progress.add_wrong([:one(:reordered)], 1)
+  expect progress.findings().map((rules, count) => (rules, count)) == [
+    (Rules.one(:no_padding), 1),
+    (Rules.two(:aligned_to_four, :no_trailing_padding), 1),
+    (Rules.two(:word_slots, :big_endian), 1),
+    (Rules.one(:reordered), 1),
+  ]
+}
+
+test "a finding that survives in a pair can still be ruled out after that" {
+  rival = Rules.two(:no_padding, :rounded_to_eight)
+  var progress = Progress.new(1)
+  progress.add_wrong([:one(:aligned_to_four)], 1)
+  progress.add_wrong([rival, :two(:aligned_to_four, :rounded_to_eight)], 2)
+  expect progress.findings() == Map.of_pairs([(Rules.one(:aligned_to_four), 1)])
+  progress.add_wrong([rival], 3)
+  expect progress.findings() == Map.of_pairs([(rival, 1)])
 }

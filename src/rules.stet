@@ -34,6 +34,8 @@ pub fn Rules.has(self, mistake: Mistake) -> Bool {
   }
 }
 
+pub fn Rules.includes(self, other: Rules) -> Bool { other.mistakes().all(mistake => @has(mistake)) }
+
 pub fn Rules.mistakes(self) -> List<Mistake> {
   match self {
     :real => []

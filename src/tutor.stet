@@ -89,6 +89,6 @@ pub fn Tutor.mark(edit self, exercise: Exercise, given: [Answer]) -> Verdict {
 
   @inquiry.consider(Attempt { exercise, given })
   suspects = @inquiry.suspects()
-  @progress.add_wrong(suspects)
+  @progress.add_wrong(suspects, @inquiry.evidence.size)
   if suspects.is_empty() { :unexplained } else { :explained(suspects, @inquiry.evidence.size) }
 }

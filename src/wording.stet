@@ -172,7 +172,7 @@ pub fn solution(exercise: Exercise) -> Text {
 pub fn summary(progress: Progress) -> Text {
   if progress.answered == 0 { return "" }
   var text = "\nYou got {progress.correct} of {progress.answered.with_noun("exercise", "exercises")} right.\n"
-  for rules, count in progress.findings {
+  for rules, count in progress.findings() {
     text.add("\nTo review, from {count.with_noun("exercise", "exercises")}:\n{bullets([rules])}")
     for mistake in rules.mistakes() { text.add("{advice(mistake)}\n") }
   }
