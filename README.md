@@ -86,6 +86,12 @@ These hold for every record, answer and line, provided that the tutor doesn't cr
   which were wrong. Each gives wrong answers to the new exercise, and no two give the same ones.
 - These proofs are about the mistaken rules as the code has them, and not about their names.
 
+**The closing review**
+- An explanation's count is exactly the number of exercises after which it was the only one left,
+  less those that a later diagnosis covers without listing it, alone or in a pair. It has an entry
+  exactly when that count isn't zero.
+- This proof goes from the tutor's verdicts to the counts, and stops before they're written.
+
 ## What's only tested
 - That a compiler agrees. On any machine, the tutor has to give gcc's recorded answers to the 32
   exercises in test/gcc_answers.txt. Where there's gcc on x86-64 Linux, a script confirms that file,
@@ -94,6 +100,7 @@ These hold for every record, answer and line, provided that the tutor doesn't cr
 - The drawing. Tests read back its numbers, padding, ruler and bytes, and compare them with a plain
   model of the layout and with the bytes that were marked.
 - Getting lines from the input, the commands, and printing the corrections and the tutor's decisions.
+- The review's order and its printing. Tests work it out again from the diagnoses on the screen.
 - That each mistaken rule does what its name says. A simulated student works generated exercises by
   the printed words of every name and pair. Each rule also has an example worked by hand, and gcc's
   own flags act out three of them.

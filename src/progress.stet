@@ -1,5 +1,6 @@
 // How the student is doing, which sets the level and the closing summary.
 import ./generator { Level, top_level }
+import ./reviewing { Diagnosis, first_covered, times_counted }
 import ./rules { Rules }
 
 // Two, so that it usually takes both an exercise on offsets and one on bytes.
@@ -14,7 +15,17 @@ pub type Progress {
   settled: Map<Rules, Int> = Map(),
   provisional: Map<Rules, Int> = Map(),
   streak: Size = 0,
+  pub readonly diagnoses: ProofOnly<List<Diagnosis>> = proof_only([]),
 }
+  claim 0 <= first_covered(@diagnoses) <= @diagnoses.size <= @answered
+  claim @settled.all((_, count) => count > 0) and @provisional.all((_, count) => count > 0)
+  claim every rules: Rules {
+    (@provisional.get(rules) else 0) == times_counted(rules, @diagnoses, first_covered(@diagnoses))
+  }
+  claim every rules: Rules {
+    (@settled.get(rules) else 0) + (@provisional.get(rules) else 0)
+      == times_counted(rules, @diagnoses, 0)
+  }
 
 pub fn Progress.new(level: Level) -> Progress { Progress { level } }
 
@@ -29,6 +40,10 @@ pub fn Progress.add_correct(edit self) {
 }
 
 pub fn Progress.add_wrong(edit self, suspects: [Rules], exercises_covered: Size) {
+  proved require reviewing.can_follow(@diagnoses, exercises_covered)
+  spec latest = Diagnosis { listed: suspects, exercises_covered }
+  claim @diagnoses == old @diagnoses + [latest]
+
   @answered += 1
   @streak = 0
 
@@ -38,12 +53,32 @@ pub fn Progress.add_wrong(edit self, suspects: [Rules], exercises_covered: Size)
     @provisional.clear()
   }
 
+  spec before = @provisional
   @provisional.retain((found, _) => suspects.any(suspect => suspect.includes(found)))
+  prove every rules: Rules {
+    suspects.any(suspect => suspect.includes(rules)) == reviewing.upholds(latest, rules)
+  }
+
+  prove every rules: Rules {
+    @provisional.get(rules)
+      == if reviewing.upholds(latest, rules) { before.get(rules) } else { none }
+  }
+
+  proof reviewing.counts_after(@diagnoses, latest)
+
   if suspects is [only] { @provisional.increment(only) }
+  @diagnoses = proof_only(@diagnoses + [latest])
 }
 
 // Returns how many exercises count toward each explanation, in the order of the first that does.
 pub fn Progress.findings(self) -> Map<Rules, Int> {
+  // The review has every exercise that still counts and no other, and no entry without one.
+  claim every rules: Rules {
+    (result.get(rules) else 0) == times_counted(rules, @diagnoses, 0)
+  }
+
+  claim every _, count in result { count > 0 }
+
   var findings = @settled
   for rules, count in @provisional { findings.get_or_insert(rules, 0) += count }
   findings

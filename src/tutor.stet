@@ -6,6 +6,7 @@ import ./inquiry { Attempt, Inquiry }
 import ./posing { are_well_posed }
 import ./probe { Probe }
 import ./progress { Progress }
+import ./reviewing { Diagnosis }
 import ./rules { Rules, explanations }
 
 pub type Tutor {
@@ -14,6 +15,9 @@ pub type Tutor {
   pub readonly progress: Progress,
   pub readonly exercises_set: Size = 0,
 }
+  // An inquiry that's open is about just the exercises that the latest diagnosis covers.
+  claim @inquiry.evidence.size == 0
+    or @inquiry.evidence.size == @progress.diagnoses.last()?.exercises_covered
 
 pub type Verdict = correct | explained(suspects: List<Rules>, exercises_covered: Size) | unexplained
 
@@ -33,6 +37,9 @@ pub fn Tutor.next_exercise(edit self) -> Probe {
   claim every rules in result.told_apart {
     @inquiry.evidence.size > 0 and inquiry.explains(rules, @inquiry.evidence)
   }
+
+  // An exercise that's set and then skipped leaves the review as it was.
+  claim @progress.diagnoses == old @progress.diagnoses
 
   style: Style = if @exercises_set % 2 == 0 { :offsets } else { :bytes }
   @exercises_set += 1
@@ -80,6 +87,14 @@ pub fn Tutor.mark(edit self, exercise: Exercise, given: [Answer]) -> Verdict {
   claim if result is :unexplained {
     every rules in explanations { exercise.answers(rules) != given }
   }
+
+  // The review goes by just the diagnoses that the student is given.
+  claim @progress.diagnoses
+    == old @progress.diagnoses + match result {
+      :correct => []
+      :explained(listed, exercises_covered) => [Diagnosis { listed, exercises_covered }]
+      :unexplained => [Diagnosis { listed: [], exercises_covered: 1 }]
+    }
 
   if exercise.answers(:real) == given {
     @inquiry = Inquiry.new()
