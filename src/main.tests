@@ -446,6 +446,23 @@ test "the screen names just what the tutor decided, within 80 columns" (
   })
 }
 
+fn expect_greeted(options: Str, repeating_options: Str) {
+  with_tool(() => {
+    expect run_command(options).stdout.lines()[0]
+      == "Structure Padding Tutor ({repeating_options} repeats this lesson)"
+  })
+}
+
+test "the greeting gives a level above 1, on one line however long the seed is" with scenarios {
+  expect_greeted("--seed 11 --level 3", "--seed 11 --level 3")
+  expect_greeted("--level 2 --rounds 3 --seed 3", "--seed 3 --level 2")
+  expect_greeted("--seed -9223372036854775808 --level 3", "--seed -9223372036854775808 --level 3")
+}
+
+test "the greeting doesn't give level 1" with scenarios {
+  expect_greeted(each("--seed 10", "--level 1 --seed 10 --rounds 2"), "--seed 10")
+}
+
 test "options out of range are refused" with scenarios {
   with_tool(() => {
     expect run_command("--level 4") == CommandResult {
