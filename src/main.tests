@@ -463,6 +463,20 @@ test "the greeting doesn't give level 1" with scenarios {
   expect_greeted(each("--seed 10", "--level 1 --seed 10 --rounds 2"), "--seed 10")
 }
 
+test "the options in the greeting repeat the lesson" (seed: Int) with scenarios {
+  options = "{each("", "--seed {seed}")} {each("", "--level 1", "--level 2", "--level 3")}"
+
+  // These lines follow one of those lessons. In the others, they're mostly wrong or unreadable.
+  input = typed_while_wavering(seed, 2, 6)
+  with_tool(() => {
+    lesson = run_command(options.trim(), input: input)
+    greeting = lesson.stdout.lines()[0]
+    advised =
+      greeting.cut('(').1?.strip_suffix(" repeats this lesson)") else panic("expected options")
+    expect lesson.exit_code == 0 and run_command(advised, input: input) == lesson
+  })
+}
+
 test "options out of range are refused" with scenarios {
   with_tool(() => {
     expect run_command("--level 4") == CommandResult {
