@@ -6,8 +6,6 @@
   `int a; char b; char c[3];` has `c` at 8 and takes 12 bytes, and not 16. A student who
   reads it the other way is told that they also round every size up to 8 (`--seed 139`, with 3, 8
   and 16). The owner chose this name and its answers. A line below the name could say which is meant.
-- **Should the greeting give the level too?** It says "--seed 11 repeats this lesson" even after
-  `--level 3`, as the owner's examples have it, though that seed alone sets another lesson.
 
 ## Rules that must always hold
 1. If my answer is correct, it's accepted. If it isn't, I'm not told that it is.
@@ -20,6 +18,8 @@
 6. The advice that I'm given is true of every record.
 7. The closing review never blames an exercise on a misunderstanding that a later diagnosis of that
    exercise ruled out, and it loses no other entry.
+8. If I start the tutor with the options in its greeting, and type the same lines, I get the same
+   lesson.
 
 ## Other rules that a student would notice
 - A name's words change only what they mention. Everything else goes by the rules in `help`.
@@ -52,6 +52,7 @@
 - Ordinary exercises take turns between offsets and bytes. Each record has some padding, and is at
   most 48 bytes, or 16 if its bytes are asked for.
 - A skipped or unfinished exercise isn't scored, and changes neither the level nor the explanations.
-- A seed repeats a lesson only if the level and the answers are the same too, since they steer it.
+- The greeting gives the seed, and the starting level if that's 2 or 3, always on one line. It leaves
+  out `--rounds`, so a repeated lesson has the same exercises, but goes on until the student quits.
 - The exit code is 0 whatever the score, 2 for a bad option, 1 if input or output fails, and 141 if
   the output is closed. It's 101 if `--help` can't be written. Nothing is saved between lessons.

@@ -110,5 +110,6 @@ These hold for every record, answer and line, provided that the tutor doesn't cr
 - That the search finds an exercise that separates the explanations. It does for any two single
   misunderstandings, and simulated students are diagnosed for each one and each listed pair, apart
   from two pairs in which one hides the other.
+- That the options in the greeting repeat the lesson.
 - Levels, scores and exit codes, and that long lessons and odd input cause no crash. Indexes and
   arithmetic that aren't proved safe are checked at run time.

@@ -70,7 +70,7 @@ fn teach(options: Options) {
 
   seed = options.seed else Random.below(1_000_000)
   var lesson = Tutor.new(seed, options.level), input = io.stdin()
-  io.write_stdout(wording.greeting(seed))
+  io.write_stdout(wording.greeting(seed, options.level))
   while options.rounds != lesson.exercises_set {
     probe = lesson.next_exercise()
     exercise = probe.exercise

@@ -1,4 +1,4 @@
-// What the tutor says. Every line fits in 80 columns.
+// What the tutor says. Every line fits in 80 columns, apart from a greeting with a very long seed.
 import ./drawing
 import ./exercise { Answer, Exercise, Question, Store }
 import ./generator { Level }
@@ -8,9 +8,10 @@ import ./progress { Progress }
 import ./rules { Mistake, Rules }
 import ./tutor { Verdict }
 
-pub fn greeting(seed: Int) -> Text {
+pub fn greeting(seed: Int, level: Level) -> Text {
+  level_option = if level > 1 { " --level {level}" } else { "" }
   """
-    Structure Padding Tutor (--seed {seed} repeats this lesson)
+    Structure Padding Tutor (--seed {seed}{level_option} repeats this lesson)
     The machine is x86-64 Linux. Type help for its rules, skip, or quit.
 
     """
