@@ -83,6 +83,45 @@ test "aligning by whole size is named in words that put a 6-byte array at 8" wit
   })
 }
 
+const whole_size = "aligning by whole size (3 or 4 bytes to 4, any larger to 8)"
+const members_only = "(this aligns members; a record's size rounds to its most aligned member)"
+
+test "aligning by whole size says that it isn't applied to the record itself" with scenarios {
+  with_tool(() => {
+    // short a; char b[2]; char c; short d[2]; with d at 8, in 12 bytes and not 16.
+    output = run_command("--seed 139", input: "3\n8\n12\n").stdout
+
+    // It's listed in the diagnosis, above the follow-up and in the review.
+    expect output.count("  * {whole_size}\n    {members_only}\n") == 3
+  })
+}
+
+test "the line about members comes before the other name in a pair" with scenarios {
+  expect_named(
+    "--level 3 --rounds 2 --seed 3",
+    "16\n20\n4\n32\n1\n16\n00 00 00 00 6b 5a 20 00 00 00 5b 21 00 00 37 72\n",
+    """
+      {whole_size}
+          {members_only}
+          together with sorting members, most aligned first (ties stay in order)
+          (an array sorts as its element, a record by its largest member's alignment)
+      """,
+  )
+}
+
+test "the line about members is left out if a pair says how the record ends" with scenarios {
+  (seed, input, ending) = each(
+    (139, "3\n8\n16\n", "rounding every record's size up to 8"),
+    (1, "10\n14\n15\n", "forgetting trailing padding"),
+  )
+
+  with_tool(() => {
+    output = run_command("--seed {seed} --rounds 1", input: input).stdout
+    expect output.count("  * {whole_size}\n    together with {ending}\n") == 2
+    expect not output.contains(members_only)
+  })
+}
+
 // Expects a lesson's answers to be explained in these words.
 fn expect_named(options: Str, input: Str, name: Str) {
   with_tool(() => {
