@@ -6,12 +6,19 @@ import ./c_types { CType, Kind, Member, Part }
 import ./exercise { Answer, Exercise, Store }
 import ./layout { Span }
 
-type Student { lines: List<Text> }
+// What a student takes a name about alignment to apply to, where its words don't say.
+pub type Reading = members | records_too
+
+type Student { lines: List<Text>, reading: Reading = :members }
 
 // `name` is one explanation, as the tutor prints it.
-pub fn work_by_the_words(exercise: Exercise, name: Str) -> List<Answer> {
+pub fn work_by_the_words(
+  exercise: Exercise,
+  name: Str,
+  reading: Reading = :members,
+) -> List<Answer> {
   lines = name.lines().map(line => "{line.trim().trim_prefix("* ").trim_prefix("together with ")}")
-  student = Student { lines }
+  student = Student { lines, reading }
   exercise.questions.map(question => match question {
     :offset_of(part) => Answer.number(student.offset(exercise.record, part.route, :asked))
     :size_of(part) => Answer.number(student.size(part.c_type))
@@ -46,6 +53,7 @@ fn Student.size(self, c_type: CType) -> Int {
       if @is_told("rounding every record's size up to 8") { return end.round_up(8) }
       if @is_told("forgetting trailing padding") { return end }
       if @is_told("leaving out all padding") { return end }
+      if @aligns_records_by_size() { return end.round_up(by_whole_size(end)) }
       end.round_up(@alignment(c_type))
     }
   }
@@ -75,11 +83,21 @@ fn Student.alignment_among(self, members: [Member], c_type: CType) -> Int {
   }
 
   if @is_told("aligning by whole size (3 or 4 bytes to 4, any larger to 8)") {
-    size = @size(c_type)
-    return if size is 3 | 4 { 4 } else if size > 4 { 8 } else { size }
+    return by_whole_size(@size(c_type))
   }
 
   @alignment(c_type)
+}
+
+fn by_whole_size(size: Int) -> Int {
+  if size is 3 | 4 { 4 } else if size > 4 { 8 } else { size }
+}
+
+// Each other name about alignment says what it applies to, or is a limit on every alignment.
+fn Student.aligns_records_by_size(self) -> Bool {
+  @reading is :records_too
+    and @is_told("aligning by whole size (3 or 4 bytes to 4, any larger to 8)")
+    and not @is_told("(this aligns members; a record's size rounds to its most aligned member)")
 }
 
 // Returns the offset of each member in its record.

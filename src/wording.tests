@@ -1,7 +1,7 @@
 import random
 import ./advice_reader { untrue_sentences }
 import ./generator { Style }
-import ./literal_student { work_by_the_words }
+import ./literal_student { Reading, work_by_the_words }
 import ./rules { explanations }
 import ./screen_reader { read_exercise }
 
@@ -35,7 +35,7 @@ test "a correction calls just the correct answers right, and a solution gives th
   }
 }
 
-test "working by a name's words gives the answers that it's named for" (
+test "working by a name's words gives the answers that it's named for, however they're read" (
   seed: Int,
   level: Level,
   style: Style,
@@ -45,7 +45,9 @@ test "working by a name's words gives the answers that it's named for" (
   expect work_by_the_words(exercise, "") == exercise.answers(:real)
 
   misnamed = explanations.filter(rules => {
-    work_by_the_words(exercise, bullets([rules])) != exercise.answers(rules)
+    Reading.all.any(
+      reading => work_by_the_words(exercise, bullets([rules]), reading) != exercise.answers(rules)
+    )
   })
 
   expect misnamed == []
