@@ -1,17 +1,13 @@
 # Notes
 
 ## Open questions about the spec
-- **Does "aligning by whole size" also round a record's own size?** The tutor reads it as being
-  about where members go. A record's size is still rounded to its most aligned member, so
-  `int a; char b; char c[3];` has `c` at 8 and takes 12 bytes, and not 16. A student who
-  reads it the other way is told that they also round every size up to 8 (`--seed 139`, with 3, 8
-  and 16). The owner chose this name and its answers. A line below the name could say which is meant.
+None.
 
 ## Rules that must always hold
 1. If my answer is correct, it's accepted. If it isn't, I'm not told that it is.
 2. What the tutor calls correct is what the compiler really does.
-3. I'm only told that I have a misunderstanding if working the exercise by the words of its name
-   gives exactly what I answered.
+3. I'm only told that I have a misunderstanding if working the exercise by the words that are
+   printed for it gives exactly what I answered.
 4. An exercise that's meant to tell misunderstandings apart really has different answers under them.
 5. The drawing shows the same layout that I was marked against, and none of its rows disagrees with
    the bytes that I was marked against.
@@ -23,6 +19,9 @@
 
 ## Other rules that a student would notice
 - A name's words change only what they mention. Everything else goes by the rules in `help`.
+- "Aligning by whole size" places members, and a record's size rounds to its most aligned member. A
+  line directly below the name says so wherever it's listed, unless it's paired with forgetting
+  trailing padding or with rounding every record's size up to 8.
 - Two misunderstandings are named as a pair only if no single one reproduces the answers to all the
   exercises that it's said to cover. Where their names leave open how they combine, a line says.
 - In a question about bytes, `v` starts as zeros, and each line changes only the bytes of what it

@@ -102,8 +102,9 @@ These hold for every record, answer and line, provided that the tutor doesn't cr
 - Getting lines from the input, the commands, and printing the corrections and the tutor's decisions.
 - The review's order and its printing. Tests work it out again from the diagnoses on the screen.
 - That each mistaken rule does what its name says. A simulated student works generated exercises by
-  the printed words of every name and pair. Each rule also has an example worked by hand, and gcc's
-  own flags act out three of them.
+  the printed words of every name and pair, and tries aligning by whole size on the record itself
+  too, unless they forbid it. Each rule also has an example worked by hand, and gcc's own flags act
+  out three of them.
 - That the tutor's list leaves out no pair. It explains a simulated student who follows any two
   names, apart from aligning a record both by its whole size and like its first member.
 - That the advice is true. Tests take each sentence as a fact, and try it on generated records.

@@ -19,7 +19,7 @@ fn typed_by(rules: Rules, seed: Int, level: Level, rounds: Int) -> Text {
 }
 
 fn names_in(screen: Str) -> List<Text> {
-  lines = screen.replace("\n    together with ", " + ")
+  lines = screen.replace("\n    {members_only}", "").replace("\n    together with ", " + ")
   lines.lines().filter_map(line => line.strip_prefix("  * ").map(name => "{name}"))
 }
 
@@ -72,8 +72,8 @@ test "aligning by whole size is named in words that put a 6-byte array at 8" wit
   advice = "However large an array or record is, it's aligned like its widest scalar.\n"
   with_tool(() => {
     alone = run_command("--seed 1 --rounds 1", input: "10\n14\n16\n").stdout
-    expect alone.contains("exactly what you'd get by:\n{name}\n{advice}")
-    expect alone.ends_with("To review, from 1 exercise:\n{name}{advice}")
+    expect alone.contains("exactly what you'd get by:\n{name}    {members_only}\n\n{advice}")
+    expect alone.ends_with("To review, from 1 exercise:\n{name}    {members_only}\n{advice}")
 
     paired = run_command("--seed 1 --rounds 1", input: "10\n14\n15\n").stdout
     expect paired.count("{name}    together with forgetting trailing padding\n") == 2

@@ -101,7 +101,7 @@ fn diagnosis(suspects: [Rules], exercises_covered: Size) -> Text {
 fn bullets(explanations: [Rules]) -> Text {
   explanations
     .map(rules => {
-      titles = rules.mistakes().map(mistake => mistake.title).join("\n    together with ")
+      titles = rules.mistakes().map(mistake => name_in(rules, mistake)).join("\n    together with ")
       if rules is :two(first, second) and how_combined(first, second) is some(how) {
         "  * {titles}\n    {how}\n"
       } else {
@@ -109,6 +109,17 @@ fn bullets(explanations: [Rules]) -> Text {
       }
     })
     .join("")
+}
+
+// Aligning by whole size could be taken to round the record's own size too, unless the mistake that
+// it's paired with says how a record ends.
+fn name_in(rules: Rules, mistake: Mistake) -> Text {
+  says_how_records_end = rules.has(:no_trailing_padding) or rules.has(:rounded_to_eight)
+  if mistake is :aligned_to_size and not says_how_records_end {
+    "{mistake.title}\n    (this aligns members; a record's size rounds to its most aligned member)"
+  } else {
+    mistake.title
+  }
 }
 
 // Says how two mistakes are applied together, where their titles leave more than one way.
