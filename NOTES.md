@@ -51,7 +51,7 @@ None.
 - Ordinary exercises take turns between offsets and bytes. Each record has some padding, and is at
   most 48 bytes, or 16 if its bytes are asked for.
 - A skipped or unfinished exercise isn't scored, and changes neither the level nor the explanations.
-- The greeting gives the seed, and the starting level if that's 2 or 3, always on one line. It leaves
-  out `--rounds`, so a repeated lesson has the same exercises, but goes on until the student quits.
+- The greeting gives the seed, and the starting level if that's 2 or 3, always on one line. It
+  leaves out `--rounds`, so a repeated lesson has the same exercises, but doesn't stop by itself.
 - The exit code is 0 whatever the score, 2 for a bad option, 1 if input or output fails, and 141 if
   the output is closed. It's 101 if `--help` can't be written. Nothing is saved between lessons.

@@ -3,6 +3,9 @@ import server/scenarios { CommandResult, run_command }
 import ./rules { Rules, explanations }
 import ./wavering_student { typed_while_wavering }
 
+const whole_size = "aligning by whole size (3 or 4 bytes to 4, any larger to 8)"
+const members_only = "(this aligns members; a record's size rounds to its most aligned member)"
+
 fn with_tool(scene: fn()) { scenarios.run(main, autostart: false, scene) }
 
 // Returns the lines that a student types who follows these rules through a whole lesson.
@@ -68,7 +71,7 @@ test "a misunderstanding is named, with advice" with scenarios {
 }
 
 test "aligning by whole size is named in words that put a 6-byte array at 8" with scenarios {
-  name = "  * aligning by whole size (3 or 4 bytes to 4, any larger to 8)\n"
+  name = "  * {whole_size}\n"
   advice = "However large an array or record is, it's aligned like its widest scalar.\n"
   with_tool(() => {
     alone = run_command("--seed 1 --rounds 1", input: "10\n14\n16\n").stdout
@@ -82,9 +85,6 @@ test "aligning by whole size is named in words that put a 6-byte array at 8" wit
     expect at_six.contains("No misunderstanding that I know") and not at_six.contains("  * ")
   })
 }
-
-const whole_size = "aligning by whole size (3 or 4 bytes to 4, any larger to 8)"
-const members_only = "(this aligns members; a record's size rounds to its most aligned member)"
 
 test "aligning by whole size says that it isn't applied to the record itself" with scenarios {
   with_tool(() => {
@@ -405,8 +405,7 @@ test "one diagnosis can take several exercises off the review" with scenarios {
 }
 
 test "a lesson ends with the score if nothing is left to review" with scenarios {
-  // Leaving out all padding is named after the second exercise, and two other pairs after the
-  // third.
+  // Leaving out all padding is named after the second exercise, and ruled out after the third.
   input = "8\n11\n8\n20\n16\n28\n4\n30\n4\n12\n8\n16\n"
   with_tool(() => {
     output = run_command("--seed 3 --level 2 --rounds 3", input: input).stdout
