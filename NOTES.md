@@ -1,7 +1,9 @@
 # Notes
 
 ## Open questions about the spec
-None.
+- Only a long name from the file may take a line past 80 columns. But the greeting stays on one line,
+  so a drawn seed with a level and a file name takes it past 80. So does the indent of a record that's
+  nested about 17 deep, since it's printed as any other is. Should either be wrapped?
 
 ## Rules that must always hold
 1. If my answer is correct, it's accepted. If it isn't, I'm not told that it is.
@@ -16,6 +18,10 @@ None.
    exercise ruled out, and it loses no other entry.
 8. If I start the tutor with the options in its greeting, and type the same lines, I get the same
    lesson.
+9. If the tutor accepts my file, what it calls correct is what the compiler does with that file. It
+   refuses rather than guesses.
+10. Rules 3 and 4 hold on my own records too.
+11. Whatever the drawing leaves out, what it shows is the layout that I was marked against.
 
 ## Other rules that a student would notice
 - A name's words change only what they mention. Everything else goes by the rules in `help`.
@@ -39,7 +45,8 @@ None.
 - Every byte has to be given, trailing padding too. Too few or too many is a wrong answer.
 - Explanations carry over from one wrong exercise to the next. They're dropped after a correct
   one, or when none of them fits the latest answers, which are then diagnosed by themselves.
-- Advice is given only when one explanation is left. Follow-ups on it go on until it's dropped.
+- Advice is given only when one explanation is left. Follow-ups on it go on until it's dropped,
+  except that with `--from` a skip is followed by the file's next record.
 - In the closing review, an exercise counts toward the explanation that was the only one left after
   it. It stops counting if a later diagnosis covers it too, and lists nothing that includes that
   misunderstanding, alone or in a pair. It doesn't pass to another explanation.
@@ -48,10 +55,28 @@ None.
   that does. If there are none, the lesson ends with the score.
 - A follow-up may be harder than the student's level, if nothing simpler separates the explanations.
   If no exercise is found that separates them all, the tutor lists just those that its choice does.
-- Ordinary exercises take turns between offsets and bytes. Each record has some padding, and is at
+- Made-up exercises take turns between offsets and bytes. Each record has some padding, and is at
   most 48 bytes, or 16 if its bytes are asked for.
 - A skipped or unfinished exercise isn't scored, and changes neither the level nor the explanations.
-- The greeting gives the seed, and the starting level if that's 2 or 3, always on one line. It
-  leaves out `--rounds`, so a repeated lesson has the same exercises, but doesn't stop by itself.
-- The exit code is 0 whatever the score, 2 for a bad option, 1 if input or output fails, and 141 if
-  the output is closed. It's 101 if `--help` can't be written. Nothing is saved between lessons.
+- The greeting gives the seed, the starting level if that's 2 or 3, and any file, always on one line.
+  It leaves out `--rounds`, so a repeated lesson has the same exercises, but doesn't stop there.
+- The exit code is 0 whatever the score, 2 for a bad option or a file that's unreadable, refused or
+  without records, 1 if input or output fails, and 141 if the output is closed. It's 101 if `--help`
+  can't be written. Nothing is saved between lessons.
+- A drawing's part column is 12 wide, or one more than its longest entry. The number columns grow if
+  they must. The chart has 48 columns, or what's left of 80, and a byte takes 3, 2 or 1 of them. If
+  none of those fits, only the numbers are shown.
+- An array of more than four records, counting all its dimensions, is drawn as its first and last,
+  with `...` between them. The row for all of `v` still shows every element.
+
+### With `--from`
+- Each record that's defined at the top level is set once, in the file's order. Its heading has its
+  tag, or else the first name that it declares.
+- It's printed as `v`, with typedefs and earlier records written out, and every pointer as `void *`.
+  Other scalars keep their spelling, without `const`.
+- Each of its own members is asked for its offset, unless it's the first. One that's a record, or an
+  array of them, is also asked for its last record's last member. The size of `v` comes last.
+- "Giving longs and pointers 4 bytes" leaves `long long`, `size_t`, `int64_t` and `uint64_t` at 8.
+- A follow-up is the first record not yet set that tells all the explanations apart, and otherwise is
+  made up. The lesson ends when the file's next record is due and none is left.
+- `help` also gives the sizes of the types that only a file can have.
