@@ -4,29 +4,34 @@ import ./c_types { CType, Part }
 import ./exercise { Exercise }
 import ./layout { Layout, Span, lay_out }
 
-const chart_width = 48
+const line_width = 80
+const max_chart_width = 48
 
 type Row { label: Text, span: Span, fill: Fill }
-type Fill = scalars(each_size: Size) | records | padding
+type Fill = scalars(each_size: Size) | records | padding | summary
 
-// `contents` has the record's bytes, if the exercise asks for them.
-type Chart { rows: List<Row>, size: Size, contents: List<u8>? }
+// The widths of the columns before the chart. Each includes the space that sets it apart.
+type Columns { part: Int, offset: Int, size: Int }
+
+// `pitch` is the number of columns for each byte. `contents` has the record's bytes, if the
+// exercise asks for them.
+type Chart { layout: read Layout, width: Int, pitch: Int, contents: List<u8>? }
 
 pub fn draw(exercise: Exercise) -> Text {
   layout = lay_out(exercise.record, :real)
   var rows = List<Row>()
   add_rows_inside(exercise.record.whole(), layout, "", edit rows)
+  rows.push(Row { label: "all of v", span: layout.find([]), fill: :summary })
+
+  columns = Columns.fitting(rows)
   contents = if exercise.answers(:real).last() is some(:bytes(bytes)) { some(bytes) } else { none }
-  chart = Chart { rows, size: layout.size, contents }
-
-  var text = "  part     offset size align  {chart.ruler()}\n"
-  for row in rows {
-    text.add(chart.line(row, byte => chart.cell(row.fill, row.span, byte)))
-  }
-
-  whole = Row { label: "all of v", span: layout.find([]), fill: :records }
-  text + chart.line(whole, byte => chart.summary_cell(byte))
+  chart = Chart.fitting(layout, line_width - columns.titles().size, contents)
+  var text = line(columns.titles(), chart?.ruler())
+  for row in rows { text.add(line(columns.numbers(row), chart?.bar(row))) }
+  text
 }
+
+fn line(numbers: Str, bar: Text?) -> Text { "{"{numbers}{bar else ""}".trim_end()}\n" }
 
 fn add_rows_inside(outer: Part, layout: Layout, indent: Str, edit rows: List<Row>) {
   whole = layout.find(outer.route)
@@ -64,30 +69,60 @@ fn scalar_size(c_type: CType) -> Size? {
   }
 }
 
-// Returns the number of columns for each byte.
-fn Chart.pitch(self) -> Int {
-  if @size * 3 <= chart_width { 3 } else if @size * 2 <= chart_width { 2 } else { 1 }
+fn Columns.fitting(rows: [Row]) -> Columns {
+  var columns = Columns { part: 12, offset: 3, size: 5 }
+  for row in rows {
+    columns.part = max(columns.part, row.label.size + 1)
+    columns.offset = max(columns.offset, "{row.span.offset}".size)
+    columns.size = max(columns.size, "{row.span.size}".size + 1)
+  }
+
+  columns
+}
+
+// "offset" is wider than its numbers, and reaches back into the part column.
+fn Columns.titles(self) -> Text {
+  "  part{"offset".pad_start(@part + @offset - "part".size)}{"size".pad_start(@size)} align  "
+}
+
+fn Columns.numbers(self, row: Row) -> Text {
+  offset = "{row.span.offset}".pad_start(@offset)
+  size = "{row.span.size}".pad_start(@size)
+  alignment = if row.fill is :padding { "" } else { "{row.span.alignment}" }
+  "  {row.label.pad_end(@part)}{offset}{size}{alignment.pad_start(6)}  "
+}
+
+// Returns none if there isn't room for even one column for each byte.
+fn Chart.fitting(layout: Layout, room: Int, take contents: List<u8>?) -> Chart? {
+  width = min(max_chart_width, room)
+  pitch = try [3, 2, 1].first_where(each => layout.size * each <= width)
+  Chart { layout, width, pitch, contents }
 }
 
 fn Chart.ruler(self) -> Text {
-  step = if @pitch() == 3 { 1 } else { 4 }
+  step = if @pitch == 3 { 1 } else { 4 }
   var ruler = ""
-  for byte in 0..@size by step { ruler.add("{byte}".pad_end(step * @pitch())) }
-  ruler.trim_end()
+  for byte in 0..@layout.size by step {
+    number = "{byte}"
+    if ruler.size + number.size <= @width { ruler.add(number.pad_end(step * @pitch)) }
+  }
+
+  ruler
 }
 
-fn Chart.line(self, row: Row, cell_at: fn(Size) -> Text) -> Text {
-  alignment = if row.fill is :padding { "" } else { "{row.span.alignment}" }
-  var line = "  {row.label.pad_end(12)}{"{row.span.offset}".pad_start(3)}"
-  line.add("{"{row.span.size}".pad_start(5)}{alignment.pad_start(6)}  ")
-  line.add(" ".repeat(row.span.offset * @pitch()))
-  for byte in row.span.offset..row.span.end() { line.add(cell_at(byte).pad_end(@pitch())) }
-  "{line.trim_end()}\n"
+fn Chart.bar(self, row: Row) -> Text {
+  var bar = " ".repeat(row.span.offset * @pitch)
+  for byte in row.span.offset..row.span.end() {
+    bar.add(@cell(row.fill, row.span, byte).pad_end(@pitch))
+  }
+
+  bar
 }
 
 fn Chart.cell(self, fill: Fill, span: Span, byte: Size) -> Text {
   match fill {
-    :records => "─".repeat(@pitch())
+    :records => "─".repeat(@pitch)
+    :summary => @summary_cell(byte)
     :padding if @contents is not none => @summary_cell(byte)
     :padding => @mark(".")
     // Neighbors in an array take turns at two shades.
@@ -95,10 +130,17 @@ fn Chart.cell(self, fill: Fill, span: Span, byte: Size) -> Text {
   }
 }
 
-// A byte that's padding in one member of a union may be used by another.
 fn Chart.summary_cell(self, byte: Size) -> Text {
-  is_used = @rows.any(row => row.fill is :scalars(_) and row.span.offset <= byte < row.span.end())
-  if is_used { @data_cell(byte, "█") } else { @mark(".") }
+  if is_used(@layout, byte) { @data_cell(byte, "█") } else { @mark(".") }
+}
+
+// A byte that's padding in one member of a union may be used by another.
+fn is_used(layout: Layout, byte: Int) -> Bool {
+  0 <= byte < layout.size and match layout.inside {
+    :nothing => true
+    :elements(element) => is_used(element, byte % element.size)
+    :members(members) => members.any(member => is_used(member.layout, byte - member.offset))
+  }
 }
 
 fn Chart.data_cell(self, byte: Size, shade: Str) -> Text {
@@ -106,4 +148,4 @@ fn Chart.data_cell(self, byte: Size, shade: Str) -> Text {
 }
 
 // Where there's room, a gap is left between bytes so that they can be counted.
-fn Chart.mark(self, symbol: Str) -> Text { symbol.repeat(max(@pitch() - 1, 1)) }
+fn Chart.mark(self, symbol: Str) -> Text { symbol.repeat(max(@pitch - 1, 1)) }

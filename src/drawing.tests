@@ -1,4 +1,5 @@
 import random
+import ./c_types { Member }
 import ./exercise { Store }
 import ./generator { Level, Style }
 import ./literal_student { span_by_the_rules }
@@ -34,6 +35,59 @@ test "bytes that were asked for are drawn in their places" {
       all of v      0    4     2  00 .. 34 12
 
     """
+}
+
+fn drawn(record: CType) -> Text { draw(Exercise { record, questions: [:total_size] }) }
+
+// Draws a struct of one array of chars, whose name is this long.
+fn drawn_with(name_size: Int, size: Int) -> Text {
+  drawn(:record(:struct, [Member { name: "n".repeat(name_size), c_type: :array(char(), size) }]))
+}
+
+test "the part column grows to one more than its longest entry" {
+  expect drawn_with(11, 1).starts_with("  part     offset size align  0\n  nnnnnnnnnnn   0 ")
+  expect drawn_with(12, 1) == """
+      part      offset size align  0
+      nnnnnnnnnnnn   0    1     1  ██
+      all of v       0    1     1  ██
+
+    """
+}
+
+test "the number columns grow if they must, and a large record has no chart" {
+  expect drawn(struct_of([:array(char(), 999), :array(char(), 9000)])) == """
+      part     offset size align
+      a             0  999     1
+      b           999 9000     1
+      all of v      0 9999     1
+
+    """
+
+  expect drawn(struct_of([:array(char(), 65531), int()])) == """
+      part       offset  size align
+      a               0 65531     1
+      padding     65531     1
+      b           65532     4     4
+      all of v        0 65536     4
+
+    """
+}
+
+test "each byte takes the most columns that fit in 48, or in what's left of 80" {
+  for name_size in 1..=63 {
+    start = 19 + max(name_size, 11)
+    for size in 1..=50 {
+      lines = drawn_with(name_size, size).lines().map(line => line.char_list())
+      pitch = min(min(48, 80 - start) / size, 3)
+      end = if pitch <= 0 { start - 2 } else { start + size * pitch - min(pitch - 1, 1) }
+      expect lines[1].size == end and lines[2].size == end and lines[0].size <= 80
+    }
+  }
+}
+
+test "the ruler leaves out a number that would pass column 80" {
+  expect drawn_with(16, 45).lines()[0].ends_with(" 36  40")
+  expect drawn_with(15, 45).lines()[0].ends_with(" 36  40  44")
 }
 
 test "each bar covers the bytes that its row's numbers give" (
