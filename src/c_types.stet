@@ -61,19 +61,42 @@ pub fn Part.children(self) -> List<Part> {
     }
   }
 
-  var children = List<Part>()
-  match @c_type {
-    :scalar(_) => {}
-    :array(element, length) => for at in 0..length {
-      children.push(Part { name: "{@name}[{at}]", route: @route + [at], c_type: element })
-    }
-    :record(_, members) => for at, member in members {
-      name = if @route.is_empty() { member.name } else { "{@name}.{member.name}" }
-      children.push(Part { name, route: @route + [at], c_type: member.c_type })
-    }
+  List.filled_by(@c_type.child_count(), at => @child(at))
+}
+
+fn CType.child_count(self) -> Size {
+  match self {
+    :scalar(_) => 0
+    :array(_, length) => length
+    :record(_, members) => members.size
+  }
+}
+
+pub fn Part.child(self, at: Size) -> Part {
+  require at < @c_type.child_count()
+  claim result.route == @route + [at]
+  claim every record: CType {
+    if is_part_of(self, record) { is_part_of(result, record) }
   }
 
-  children
+  match @c_type {
+    :scalar(_) => panic("a scalar has no parts")
+    :array(element, _) => Part { name: "{@name}[{at}]", route: @route + [at], c_type: element }
+    :record(_, members) => {
+      member = members[at]
+      name = if @route.is_empty() { member.name } else { "{@name}.{member.name}" }
+      Part { name, route: @route + [at], c_type: member.c_type }
+    }
+  }
+}
+
+// These go through all of an array's dimensions. Any other part is its own first and last element.
+pub fn Part.first_element(self) -> Part {
+  if @c_type is :array(_, _) { @child(0).first_element() } else { self }
+}
+
+pub fn Part.last_element(self) -> Part {
+  if @c_type is :array(_, length) { @child(length - 1).last_element() } else { self }
 }
 
 // Returns C source that declares a variable of this type, with no line break at its end.

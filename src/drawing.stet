@@ -7,8 +7,11 @@ import ./layout { Layout, Span, lay_out }
 const line_width = 80
 const max_chart_width = 48
 
+// An array of more records than this is drawn as just its first and last.
+const max_records_shown = 4
+
 type Row { label: Text, span: Span, fill: Fill }
-type Fill = scalars(each_size: Size) | records | padding | summary
+type Fill = scalars(each_size: Size) | records | padding | left_out | summary
 
 // The widths of the columns before the chart. Each includes the space that sets it apart.
 type Columns { part: Int, offset: Int, size: Int }
@@ -40,18 +43,31 @@ fn add_rows_inside(outer: Part, layout: Layout, indent: Str, edit rows: List<Row
     span = layout.find(part.route)
     add_padding(end, span.offset, indent, edit rows)
     end = max(end, span.end())
-    label = "{indent}{part.name}"
-    if scalar_size(part.c_type) is some(size) {
-      rows.push(Row { label, span, fill: :scalars(size) })
-    } else if part.c_type is :array(_, _) {
-      add_rows_inside(part, layout, indent, edit rows)  // Its elements' rows say it all.
-    } else {
-      rows.push(Row { label, span, fill: :records })
-      add_rows_inside(part, layout, "{indent}  ", edit rows)
-    }
+    add_rows_for(part, layout, indent, edit rows)
   }
 
   add_padding(end, whole.end(), indent, edit rows)
+}
+
+fn add_rows_for(part: Part, layout: Layout, indent: Str, edit rows: List<Row>) {
+  label = "{indent}{part.name}"
+  span = layout.find(part.route)
+  if scalar_size(part.c_type) is some(size) {
+    rows.push(Row { label, span, fill: :scalars(size) })
+  } else if part.c_type is :record(_, _) {
+    rows.push(Row { label, span, fill: :records })
+    add_rows_inside(part, layout, "{indent}  ", edit rows)
+  } else if element_count(part.c_type) <= max_records_shown {
+    add_rows_inside(part, layout, indent, edit rows)  // Its elements' rows say it all.
+  } else {
+    add_rows_for(part.first_element(), layout, indent, edit rows)
+    rows.push(Row { label: "{indent}...", span, fill: :left_out })
+    add_rows_for(part.last_element(), layout, indent, edit rows)
+  }
+}
+
+fn element_count(c_type: CType) -> Int {
+  if c_type is :array(element, length) { length * element_count(element) } else { 1 }
 }
 
 fn add_padding(from: Size, to: Size, indent: Str, edit rows: List<Row>) {
@@ -86,6 +102,7 @@ fn Columns.titles(self) -> Text {
 }
 
 fn Columns.numbers(self, row: Row) -> Text {
+  if row.fill is :left_out { return "  {row.label}" }
   offset = "{row.span.offset}".pad_start(@offset)
   size = "{row.span.size}".pad_start(@size)
   alignment = if row.fill is :padding { "" } else { "{row.span.alignment}" }
@@ -122,6 +139,7 @@ fn Chart.bar(self, row: Row) -> Text {
 fn Chart.cell(self, fill: Fill, span: Span, byte: Size) -> Text {
   match fill {
     :records => "─".repeat(@pitch)
+    :left_out => ""
     :summary => @summary_cell(byte)
     :padding if @contents is not none => @summary_cell(byte)
     :padding => @mark(".")

@@ -90,6 +90,31 @@ test "the ruler leaves out a number that would pass column 80" {
   expect drawn_with(15, 45).lines()[0].ends_with(" 36  40  44")
 }
 
+test "four records in an array are all drawn, in however many dimensions" {
+  record = struct_of([:array(:array(struct_of([char()]), 2), 2)])
+  names = drawn(record).lines().filter(line => line.contains("─")).map(line => line[..9].trim())
+  expect names.join(" ") == "a[0][0] a[0][1] a[1][0] a[1][1]"
+}
+
+test "of five records only the first and last are drawn, but all of v has every one" {
+  record = struct_of([struct_of([:array(struct_of([short(), char()]), 5)])])
+  expect drawn(record) == """
+      part      offset size align  0       4       8       12      16
+      a              0   20     2  ────────────────────────────────────────
+        a.a[0]       0    4     2  ────────
+          a.a[0].a   0    2     2  █ █
+          a.a[0].b   2    1     1      █
+          padding    3    1              .
+        ...
+        a.a[4]      16    4     2                                  ────────
+          a.a[4].a  16    2     2                                  █ █
+          a.a[4].b  18    1     1                                      █
+          padding   19    1                                              .
+      all of v       0   20     2  █ █ █ . █ █ █ . █ █ █ . █ █ █ . █ █ █ .
+
+    """
+}
+
 test "each bar covers the bytes that its row's numbers give" (
   seed: Int,
   level: Level,
