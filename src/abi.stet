@@ -24,10 +24,10 @@ pub spec fn is_abi_layout(c_type: CType, layout: Layout) -> Bool {
 
 spec fn scalar_size(scalar: Scalar) -> Int {
   match scalar {
-    :char => 1
+    :bool | :char => 1
     :short => 2
     :int | :float => 4
-    :long | :double | :pointer => 8
+    :long | :long_long | :double | :pointer => 8
   }
 }
 

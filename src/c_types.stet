@@ -1,12 +1,15 @@
 // The part of C's type system that the exercises use, and how it's written as source code.
 import ./posing { is_part_of }
 
-// Sizes are those of x86-64 Linux, where a scalar's alignment is also its size.
+// Sizes are those of x86-64 Linux, where a scalar's alignment is also its size. Types that
+// are laid out alike under every set of rules share a row, so `long_long` is also `size_t`.
 pub table Scalar | spelling: Str | size: Int | is_integer: Bool {
+  bool           | "bool "       | 1         | false
   char           | "char "       | 1         | true
   short          | "short "      | 2         | true
   int            | "int "        | 4         | true
   long           | "long "       | 8         | true
+  long_long      | "long long "  | 8         | true
   float          | "float "      | 4         | false
   double         | "double "     | 8         | false
   pointer        | "void *"      | 8         | false
@@ -15,7 +18,9 @@ pub table Scalar | spelling: Str | size: Int | is_integer: Bool {
 pub type Kind = struct | union
 pub type Length = Int where it >= 1
 pub type CType = scalar(Scalar) | array(CType, Length) | record(Kind, List<Member>)
-pub data Member { name: Text, c_type: CType }
+
+// `spelling` is how a student's file wrote the member's scalar type, such as `unsigned short`.
+pub data Member { name: Text, c_type: CType, spelling: Text? = none }
 
 // Something inside a record, such as `b[1].c`.
 pub data Part {
@@ -100,12 +105,14 @@ pub fn Part.last_element(self) -> Part {
 }
 
 // Returns C source that declares a variable of this type, with no line break at its end.
-pub fn CType.declare(self, name: Str, indent: Str) -> Text {
+pub fn CType.declare(self, name: Str, indent: Str, spelling: Text? = none) -> Text {
   match self {
+    :scalar(_) if spelling is some(words) => "{indent}{words} {name};"
     :scalar(scalar) => "{indent}{scalar.spelling}{name};"
-    :array(element, length) => element.declare("{name}[{length}]", indent)
+    :array(element, length) => element.declare("{name}[{length}]", indent, spelling)
     :record(kind, members) => {
-      body = members.map(member => member.c_type.declare(member.name, "{indent}    "))
+      body =
+        members.map(member => member.c_type.declare(member.name, "{indent}    ", member.spelling))
       "{indent}{kind.name} \{\n{body.join("\n")}\n{indent}} {name};"
     }
   }

@@ -21,3 +21,17 @@ test "parts are listed in order, with their C names" {
   expect parts.map(part => part.name).join(" ") == "a b b[0] b[0].a b[0].b b[1] b[1].a b[1].b"
   expect parts[6] == Part { name: "b[1].a", route: [1, 1, 0], c_type: char() }
 }
+
+test "a member keeps its own spelling of a scalar" {
+  members: List<Member> = [
+    Member { name: "a", c_type: :array(short(), 2), spelling: "short unsigned" },
+    Member { name: "b", c_type: :scalar(:long_long), spelling: "size_t" },
+  ]
+
+  expect CType.record(:struct, members).declare("v", "") == """
+    struct \{
+        short unsigned a[2];
+        size_t b;
+    } v;
+    """
+}

@@ -59,3 +59,9 @@ test "two mistakes apply together" {
   expect outline(record, :two(:no_padding, :rounded_to_eight)) == "0 1 5 / 8"
   expect outline(record, :two(:reordered, :no_trailing_padding)) == "6 0 4 / 7"
 }
+
+test "a bool takes 1 byte, and a long long takes 8 even if a long is given 4" {
+  record = struct_of([:scalar(:bool), long(), char(), :scalar(:long_long), :scalar(:bool)])
+  expect outline(record) == "0 8 16 24 32 / 40"
+  expect outline(record, :one(:four_byte_words)) == "0 4 8 16 24 / 32"
+}

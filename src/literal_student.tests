@@ -41,7 +41,7 @@ fn Student.is_told(self, words: Str) -> Bool { @lines.any(line => line == words)
 
 fn Student.size(self, c_type: CType) -> Int {
   match c_type {
-    :scalar(:char) => 1
+    :scalar(:bool | :char) => 1
     :scalar(:short) => 2
     :scalar(:int | :float) => 4
     :scalar(:long | :pointer) if @is_told("giving longs and pointers 4 bytes") => 4

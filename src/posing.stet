@@ -39,7 +39,7 @@ pub spec fn fits(store: Store) -> Bool {
   match store.part.c_type {
     :scalar(:char) => store.value <= 0x7f
     :scalar(:short) => store.value <= 0x7fff
-    :scalar(:int | :long) => store.value <= 0x7fff_ffff
+    :scalar(:int | :long | :long_long) => store.value <= 0x7fff_ffff
     else => false
   }
 }
