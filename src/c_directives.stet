@@ -42,13 +42,11 @@ fn Preprocessor.read_all(edit self, lines: [List<Token>]) {
 }
 
 fn Preprocessor.expand(self, token: Token) -> Token {
-  if token.kind is :refused { fail Refusal { line: token.line, reason: token.text } }
+  if token.kind is :refused { fail token.refusal(token.text) }
   macro = @macros.get(token.text) else return token
-  value = macro.value
-    else fail Refusal { line: token.line, reason: "{token.text} is the include guard's name" }
+  value = macro.value else fail token.refusal("{token.text} is the include guard's name")
   if macro.doubted_by is some(header) {
-    reason = "{header} may redefine {token.text}, so put its #define below the #include"
-    fail Refusal { line: token.line, reason }
+    fail token.refusal("{header} may redefine {token.text}, so put its #define below the #include")
   }
 
   Token { ..value, line: token.line }
@@ -105,11 +103,11 @@ fn Preprocessor.can_be_guard(self, name: Str, next_line: [Token]) -> Bool {
 
 fn Preprocessor.define(edit self, name: Token, take value: Token?) {
   if name.kind is not :word or c_names.is_reserved(name.text) or name.text == "defined" {
-    fail Refusal { line: name.line, reason: "{name.text} can't be a macro's name" }
+    fail name.refusal("{name.text} can't be a macro's name")
   }
 
   if @macros.get(name.text) is some(earlier) and earlier.value?.text != value?.text {
-    fail Refusal { line: name.line, reason: "{name.text} is already defined as something else" }
+    fail name.refusal("{name.text} is already defined as something else")
   }
 
   @macros[name.text] = Macro { value }

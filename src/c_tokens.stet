@@ -10,6 +10,8 @@ pub data Token { kind: TokenKind, text: Text, line: Int }
 
 pub fn refused(line: Int, reason: Str) -> Token { Token { kind: :refused, text: reason, line } }
 
+pub fn Token.refusal(self, reason: Str) -> Refusal { Refusal { line: @line, reason } }
+
 const blanks = ascii_set_where(c => c is ' ' | '\t' | 0x0b | 0x0c)
 const word_characters = ascii_set_where(c => c.is_letter() or c.is_digit() or c == '_')
 const symbols = ascii_set("#\{}[]()<>*,;:.=+-/%&|^~!?")

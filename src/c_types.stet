@@ -22,6 +22,9 @@ pub type CType = scalar(Scalar) | array(CType, Length) | record(Kind, List<Membe
 // `spelling` is how a student's file wrote the member's scalar type, such as `unsigned short`.
 pub data Member { name: Text, c_type: CType, spelling: Text? = none }
 
+// A record from a student's file. `name` is what its exercise is headed with.
+pub data Definition { name: Text, record: CType }
+
 // Something inside a record, such as `b[1].c`.
 pub data Part {
   name: Text,

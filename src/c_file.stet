@@ -1,0 +1,224 @@
+// Reads the records that a student's C file defines, and refuses whatever it would have to guess.
+import ./c_directives
+import ./c_names
+import ./c_scalars
+import ./c_scope { Layer, Scope, Type }
+import ./c_tokens { Refusal, Token }
+import ./c_types { CType, Definition, Kind, Length, Member }
+import ./layout { lay_out }
+
+const max_record_size = 65_536
+const max_members = 100
+
+// The last token is the end of the file or a refusal, and is never consumed.
+type Reader { tokens: List<Token>, at: Size = 0, scope: Scope = Scope.new() }
+
+// What comes before the names in a declaration. `tag` is as in "struct node", and `defined` is the
+// record if its body is here.
+type Specifiers { base: Type, tag: Text? = none, defined: CType? = none }
+
+type Declarator { name: Token, layers: List<Layer> }
+
+// Returns the records that are defined at the top level, in order.
+pub fn read_records(file: [u8]) -> List<Definition> {
+  var reader = Reader { tokens: c_directives.preprocess(c_tokens.tokenize(file)) }
+  var definitions = List<Definition>()
+  while reader.peek().kind is not :end {
+    found = reader.declaration() catch TooDeep(_) {
+      fail reader.peek().refusal("this is nested too deeply")
+    }
+
+    if found is some(definition) { definitions.push(definition) }
+  }
+
+  definitions
+}
+
+fn Reader.declaration(edit self) -> Definition? {
+  start = @peek()
+  if start.kind is :header {
+    @at += 1
+    return none
+  }
+
+  specifiers = @specifiers()
+  @expect_symbol(";")
+  name = specifiers.tag else fail start.refusal("this declares nothing")
+  Definition { name, record: try specifiers.defined }
+}
+
+fn Reader.specifiers(edit self) -> Specifiers {
+  var found: Specifiers? = none, words = List<Token>(), is_constant = false
+  while @peek().kind is :word {
+    token = @peek()
+    has_type = found is not none or not words.is_empty()
+    if token.text == "const" {
+      is_constant = true
+    } else if c_scalars.is_scalar_word(token.text) and found is none {
+      words.push(token)
+    } else if has_type {
+      break
+    } else if Kind.from_name(token.text) is some(kind) {
+      found = @record(kind)
+      continue
+    } else if token.text == "void" {
+      found = Specifiers { base: Type { base: :void } }
+    } else if c_names.is_reserved(token.text) {
+      break
+    } else {
+      fail token.refusal("unknown type {token.text}")
+    }
+
+    @at += 1
+  }
+
+  var specifiers = found else Specifiers { base: @scalar_type(words) }
+  if is_constant { specifiers.base = specifiers.base.as_constant() }
+  specifiers
+}
+
+fn Reader.scalar_type(self, words: [Token]) -> Type {
+  first = words.first() else fail @unexpected("a type")
+  spelling = words.map(word => word.text)
+  spelled = c_scalars.from_words(spelling)
+    else fail first.refusal("the type {spelling.join(" ")} isn't supported")
+  Type { base: :scalar(spelled) }
+}
+
+// Reads from `struct` or `union` to the end of the tag, or of the body if there is one.
+fn Reader.record(edit self, kind: Kind) -> Specifiers {
+  max_depth 200
+
+  keyword = @peek()
+  @at += 1
+  name: Token? = if @peek().text == "\{" { none } else { @name() }
+  id = @scope.record_for(kind, name)
+  tag = name.map(token => "{kind.name} {token.text}")
+  base = Type { base: :record(id) }
+  if not @eat("\{") { return Specifiers { base, tag } }
+  if not @scope.begin_definition(id) {
+    fail (name else keyword).refusal("{tag else kind.name} is already defined")
+  }
+
+  var members = List<Member>()
+  while not @eat("}") { @add_members(kind, keyword, edit members) }
+  if members.is_empty() { fail keyword.refusal("this {kind.name} has no members") }
+
+  record = CType.record(kind, members)
+  @scope.end_definition(id, record)
+  Specifiers { base, tag, defined: record }
+}
+
+// Reads one declaration in the record that begins at `keyword`.
+fn Reader.add_members(edit self, kind: Kind, keyword: Token, edit members: List<Member>) {
+  start = @peek()
+  specifiers = @specifiers()
+  if @peek().text == ";" { fail start.refusal("a member needs a name") }
+  loop {
+    (name, declared) = @named_type(specifiers.base)
+    if members.any(earlier => earlier.name == name.text) {
+      fail name.refusal("this {kind.name} already has a member {name.text}")
+    }
+
+    member = @scope.written_out(name.text, declared)
+      else fail name.refusal("the type of {name.text} has no known size")
+    members.push(member)
+
+    // A huge member is caught before it can overflow the record's size.
+    so_far = CType.record(kind, members)
+    if lay_out(member.c_type, :real).size > max_record_size
+        or lay_out(so_far, :real).size > max_record_size {
+      fail keyword.refusal("this {kind.name} is over {max_record_size.with_commas()} bytes")
+    }
+
+    if member_count(so_far) > max_members {
+      fail keyword.refusal("this {kind.name} has over {max_members} members when written out")
+    }
+
+    if not @eat(",") { break }
+  }
+
+  @expect_symbol(";")
+}
+
+fn member_count(c_type: CType) -> Int {
+  match c_type {
+    :scalar(_) => 0
+    :array(element, _) => member_count(element)
+    :record(_, members) => members.sum(member => 1 + member_count(member.c_type))
+  }
+}
+
+// Reads a declarator, and returns its name and that name's type.
+fn Reader.named_type(edit self, base: Type) -> (Token, Type) {
+  declarator = @declarator()
+  var declared = copy base
+  for layer in declarator.layers {
+    declared = @scope.derive(declared, layer, declarator.name.line)
+  }
+
+  (declarator.name, declared)
+}
+
+// What follows a name binds more tightly than a `*` before it, unless parentheses say otherwise.
+fn Reader.declarator(edit self) -> Declarator {
+  max_depth 200
+
+  var pointers = List<Layer>()
+  while @eat("*") {
+    pointers.push(:pointer)
+    while @eat("const") { pointers.push(:constant) }
+  }
+
+  is_nested = @eat("(")
+  inner = if is_nested { @declarator() } else { Declarator { name: @name(), layers: [] } }
+  if is_nested { @expect_symbol(")") }
+
+  var suffixes = List<Layer>()
+  while @eat("[") { suffixes.push(:array(@length())) }
+  Declarator { name: inner.name, layers: pointers + suffixes.reversed() + inner.layers }
+}
+
+// Reads the rest of `[3]`.
+fn Reader.length(edit self) -> Length {
+  if Length.of(@peek().integer() else 0) is some(length) {
+    @at += 1
+    if @eat("]") { return length }
+  }
+
+  if @peek().kind is :refused { fail @unexpected("a length") }
+  fail @peek().refusal("an array's length has to be a positive number, or #defined as one")
+}
+
+fn Reader.name(edit self) -> Token {
+  token = @peek()
+  if token.kind is not :word or c_names.is_reserved(token.text) { fail @unexpected("a name") }
+  @at += 1
+  token
+}
+
+fn Reader.peek(self) -> Token { @tokens[@at] }
+
+fn Reader.eat(edit self, text: Str) -> Bool {
+  if @tokens[@at].text != text { return false }
+  @at += 1
+  true
+}
+
+fn Reader.expect_symbol(edit self, symbol: Str) {
+  if not @eat(symbol) { fail @unexpected("'{symbol}'") }
+}
+
+fn Reader.unexpected(self, expected: Str) -> Refusal {
+  token = @peek()
+  token.refusal(match (token.kind, token.text[..]) {
+    (:refused, reason) => "{reason}"
+    (:end, _) => "the file ends in the middle of a declaration"
+    (:header, _) => "#include is only supported between declarations"
+    (_, ":") => "bit-fields aren't supported"
+    (_, "enum") => "enums aren't supported"
+    (_, "__attribute__" | "__attribute") => "attributes aren't supported"
+    (_, word) if c_names.is_reserved(word) => "{word} isn't supported here"
+    (_, text) => "expected {expected}, not '{text}'"
+  })
+}

@@ -1,0 +1,111 @@
+// What a student's file has declared so far, and C's rules for putting types together.
+import ./c_scalars { Spelled }
+import ./c_tokens { Refusal, Token }
+import ./c_types { CType, Kind, Length, Member }
+import ./layout { lay_out }
+
+// A record is known by its position in the scope, since it may be defined after it's first named.
+pub type Base = void | scalar(Spelled) | record(Size)
+pub type Layer = constant | pointer | array(Length)
+
+// The layers go from the base outward, so `char *names[3]` has a pointer and then an array.
+pub data Type { base: Base, layers: List<Layer> = [] }
+
+type Record { kind: Kind, state: State = :declared }
+type State = declared | being_defined | defined(CType, size: Size)
+
+pub type Scope { records: List<Record> = [], tags: Map<Text, Size> = Map() }
+
+// C only promises 12 layers. With no limit, a type that was deep enough would use up the stack.
+const max_layers = 200
+
+pub fn Scope.new() -> Scope { Scope {} }
+
+// Returns the record that a tag refers to, which is a new one if the tag is new or there's none.
+pub fn Scope.record_for(edit self, kind: Kind, tag: Token?) -> Size {
+  if tag is some(name) {
+    if @tags.get(name.text) is some(id) {
+      earlier = @records[id].kind
+      if earlier != kind { fail name.refusal("{name.text} is already a {earlier.name}") }
+      return id
+    }
+
+    @tags[name.text] = @records.size
+  }
+
+  @records.push(Record { kind })
+  @records.size - 1
+}
+
+// Returns false if the record's definition has already begun.
+pub fn Scope.begin_definition(edit self, id: Size) -> Bool {
+  if @records[id].state is not :declared { return false }
+  @records[id].state = :being_defined
+  true
+}
+
+pub fn Scope.end_definition(edit self, id: Size, record: CType) {
+  @records[id].state = :defined(record, lay_out(record, :real).size)
+}
+
+// Returns the type with one more layer on the outside.
+pub fn Scope.derive(self, inner: Type, layer: Layer, line: Int) -> Type {
+  if inner.layers.size >= max_layers { fail Refusal { line, reason: "this is nested too deeply" } }
+  match layer {
+    :constant => return inner.as_constant()
+    :pointer => {}
+    :array(length) => {
+      size = @size_of(inner)
+        else fail Refusal { line, reason: "this array's elements have no known size" }
+      if (size.checked_mul(length) else Size.largest()) >= Size.largest() {
+        fail Refusal { line, reason: "this array is too large" }
+      }
+    }
+  }
+
+  Type { ..inner, layers: inner.layers + [layer] }
+}
+
+// A constant array is an array of constants, and a second `const` changes nothing.
+pub fn Type.as_constant(self) -> Type {
+  last = @layers.find_last_where(layer => layer is not :array(_)) else -1
+  var constant = copy self
+  if @layers.get(last) != :constant { constant.layers.insert(last + 1, :constant) }
+  constant
+}
+
+// Returns none for void, and for a record that isn't defined yet.
+fn Scope.size_of(self, of: Type) -> Size? {
+  var size: Size? = match of.base {
+    :void => none
+    :scalar(spelled) => spelled.scalar.size
+    :record(id) => if @records[id].state is :defined(_, defined) { defined } else { none }
+  }
+
+  for layer in of.layers {
+    match layer {
+      :constant => {}
+      :pointer => size = c_types.Scalar.pointer.size
+      :array(length) => size = (try size) * length
+    }
+  }
+
+  size
+}
+
+// Returns a member as the tutor shows it, or none if its type has no size.
+pub fn Scope.written_out(self, name: Str, of: Type) -> Member? {
+  last_pointer = of.layers.find_last_where(layer => layer is :pointer)
+  var member = match of.base {
+    _ if last_pointer is not none => Member { name, c_type: :scalar(:pointer) }
+    :scalar(spelled) => Member { name, c_type: :scalar(spelled.scalar), spelling: spelled.spelling }
+    :record(id) if @records[id].state is :defined(record, _) => Member { name, c_type: record }
+    else => return none
+  }
+
+  for layer in of.layers[last_pointer else 0..] {
+    if layer is :array(length) { member.c_type = :array(member.c_type, length) }
+  }
+
+  member
+}
