@@ -2,7 +2,7 @@
 import ./c_directives
 import ./c_names
 import ./c_scalars
-import ./c_scope { Layer, Scope, Type }
+import ./c_scope { Layer, Scope, Storage, Type }
 import ./c_tokens { Refusal, Token }
 import ./c_types { CType, Definition, Kind, Length, Member }
 import ./layout { lay_out }
@@ -15,7 +15,7 @@ type Reader { tokens: List<Token>, at: Size = 0, scope: Scope = Scope.new() }
 
 // What comes before the names in a declaration. `tag` is as in "struct node", and `defined` is the
 // record if its body is here.
-type Specifiers { base: Type, tag: Text? = none, defined: CType? = none }
+type Specifiers { base: Type, storage: Storage = :plain, tag: Text? = none, defined: CType? = none }
 
 type Declarator { name: Token, layers: List<Layer> }
 
@@ -37,27 +37,44 @@ pub fn read_records(file: [u8]) -> List<Definition> {
 fn Reader.declaration(edit self) -> Definition? {
   start = @peek()
   if start.kind is :header {
+    @scope.include(start)
     @at += 1
     return none
   }
 
   specifiers = @specifiers()
+  first_name = if @peek().text == ";" { none } else { some(@declare_names(specifiers)) }
   @expect_symbol(";")
-  name = specifiers.tag else fail start.refusal("this declares nothing")
+  name = specifiers.tag else first_name else fail start.refusal("this declares nothing")
   Definition { name, record: try specifiers.defined }
+}
+
+// Returns the first of the names.
+fn Reader.declare_names(edit self, specifiers: Specifiers) -> Text {
+  var names = List<Text>()
+  while names.is_empty() or @eat(",") {
+    (name, declared) = @named_type(specifiers.base)
+    @scope.declare(name, specifiers.storage, declared)
+    names.push(name.text)
+  }
+
+  names[0]
 }
 
 fn Reader.specifiers(edit self) -> Specifiers {
   var found: Specifiers? = none, words = List<Token>(), is_constant = false
+  var storage = Storage.plain
   while @peek().kind is :word {
     token = @peek()
     has_type = found is not none or not words.is_empty()
     if token.text == "const" {
       is_constant = true
+    } else if storage is :plain and storage_for(token.text) is some(given) {
+      storage = given
     } else if c_scalars.is_scalar_word(token.text) and found is none {
       words.push(token)
     } else if has_type {
-      break
+      break  // Even a typedef's name is then the name that's being declared.
     } else if Kind.from_name(token.text) is some(kind) {
       found = @record(kind)
       continue
@@ -66,7 +83,8 @@ fn Reader.specifiers(edit self) -> Specifiers {
     } else if c_names.is_reserved(token.text) {
       break
     } else {
-      fail token.refusal("unknown type {token.text}")
+      base = @scope.type_named(token) else fail token.refusal("unknown type {token.text}")
+      found = Specifiers { base }
     }
 
     @at += 1
@@ -74,7 +92,14 @@ fn Reader.specifiers(edit self) -> Specifiers {
 
   var specifiers = found else Specifiers { base: @scalar_type(words) }
   if is_constant { specifiers.base = specifiers.base.as_constant() }
-  specifiers
+  Specifiers { ..specifiers, storage }
+}
+
+table storage_for(word: Str) -> Storage? {
+  "typedef" => :typedef
+  "static"  => :static
+  "extern"  => :extern
+  else      => none
 }
 
 fn Reader.scalar_type(self, words: [Token]) -> Type {
@@ -113,6 +138,10 @@ fn Reader.record(edit self, kind: Kind) -> Specifiers {
 fn Reader.add_members(edit self, kind: Kind, keyword: Token, edit members: List<Member>) {
   start = @peek()
   specifiers = @specifiers()
+  if specifiers.storage is not :plain {
+    fail start.refusal("a member can't be declared with {specifiers.storage.name}")
+  }
+
   if @peek().text == ";" { fail start.refusal("a member needs a name") }
   loop {
     (name, declared) = @named_type(specifiers.base)
@@ -192,7 +221,7 @@ fn Reader.length(edit self) -> Length {
 
 fn Reader.name(edit self) -> Token {
   token = @peek()
-  if token.kind is not :word or c_names.is_reserved(token.text) { fail @unexpected("a name") }
+  if token.kind is not :word or not @scope.can_be_name(token.text) { fail @unexpected("a name") }
   @at += 1
   token
 }
@@ -216,9 +245,10 @@ fn Reader.unexpected(self, expected: Str) -> Refusal {
     (:end, _) => "the file ends in the middle of a declaration"
     (:header, _) => "#include is only supported between declarations"
     (_, ":") => "bit-fields aren't supported"
+    (_, "=") => "initial values aren't supported"
     (_, "enum") => "enums aren't supported"
     (_, "__attribute__" | "__attribute") => "attributes aren't supported"
-    (_, word) if c_names.is_reserved(word) => "{word} isn't supported here"
+    (_, word) if not @scope.can_be_name(word) => "{word} isn't supported here"
     (_, text) => "expected {expected}, not '{text}'"
   })
 }

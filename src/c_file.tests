@@ -103,3 +103,81 @@ test "the first fault is the one that's reported" {
   expect shown("char a[70000];\nint b : 1;") == "1: this struct is over 65,536 bytes"
   expect shown("int a, a\n#if 0\n;") == "1: this struct already has a member a"
 }
+
+fn names_in(file: Str) -> Text { read(file).lines().map(line => line.cut(':').0).join(", ") }
+
+test "a record is known by its tag, or else by the first name that it declares" {
+  expect names_in("typedef union u \{ int a; } u_t; static struct \{ int a; } x[2], y;")
+    == "union u, x"
+  expect names_in("typedef struct \{ int a; } *ref, pair; pair p; typedef pair again;") == "ref"
+  expect names_in("int n; extern struct later l; char buffer[100000];") == ""
+}
+
+test "a typedef is written out, with a member's own lengths first" {
+  above = "typedef const unsigned char byte, row[3], *text; typedef row grid[2], *rows;"
+  expect shown("byte a; grid b[4]; text c[2]; rows d; row *e;", above)
+    == "unsigned char a; unsigned char b[4][2][3]; void *c[2]; void *d; void *e;"
+}
+
+test "a typedef may name a record that's defined later" {
+  expect shown("t a;", "typedef struct r t; struct r \{ t *next; };")
+    == "struct \{ void *next; } a;"
+  expect shown("t a;", "typedef struct r t;") == "1: the type of a has no known size"
+}
+
+test "a typedef's name is a member's name if there's a type before it" {
+  expect shown("t t; unsigned u; long size_t;", "typedef char t, u;")
+    == "char t; unsigned u; long size_t;"
+  expect shown("unsigned t a;", "typedef char t;") == "1: expected ';', not 'a'"
+}
+
+test "the headers' types keep their names, unless the file has its own" {
+  expect shown("bool a; size_t b; id c;", "typedef uint16_t id;") == "bool a; size_t b; uint16_t c;"
+  expect shown(
+    "bool a; uint64_t b;",
+    "#include <stdio.h>\ntypedef int bool; typedef long uint64_t;",
+  ) == "int a; long b;"
+  expect shown("size_t a;", "int size_t;") == "1: unknown type size_t"
+}
+
+test "a file can't disagree with a header that it includes" {
+  expect read("#include <stdint.h>\ntypedef unsigned char uint8_t;") == ""
+  expect read("#include <stdint.h>\ntypedef char int8_t;").starts_with("2: int8_t is already")
+  expect read("typedef int size_t;\n#include <stdio.h>").starts_with("2: size_t is already")
+  expect read("bool a;\ntypedef int bool;").starts_with("2: bool is already")
+  expect read("#include <stdbool.h>\ntypedef int bool;") == "2: bool isn't supported here"
+  expect read("typedef int bool;\n#include <curses.h>")
+    .starts_with("2: <curses.h> may redefine bool")
+  expect shown("double complex;", "#include <complex.h>\n") == "2: complex isn't supported here"
+}
+
+test "a name may only be repeated as C allows" {
+  for file in [
+    "typedef unsigned a; typedef int unsigned a;",
+    "typedef int r[2]; typedef const r a; typedef const int a[2];",
+    "extern int a; int a; int a;",
+    "static int a; extern int a;",
+    "struct a; typedef struct a a;",
+  ] {
+    expect read(file) == ""
+  }
+
+  for file in [
+    "typedef int a; typedef long a;",
+    "typedef int *a; typedef char *a;",
+    "typedef int a; typedef const int a;",
+    "typedef struct \{ int i; } a; typedef struct \{ int i; } a;",
+    "typedef int a; int a;",
+    "int a[2], a[3];",
+    "int a; static int a;",
+  ] {
+    expect read(file) == "1: a is already declared as something else"
+  }
+}
+
+test "a variable needs a size and no initial value, and a member can't be static" {
+  expect read("struct s \{ int a; }\nx = \{ 1 };") == "2: initial values aren't supported"
+  expect read("struct later x;") == "1: the type of x has no known size"
+  expect read("static extern int x;") == "1: extern isn't supported here"
+  expect shown("static int a;") == "1: a member can't be declared with static"
+}

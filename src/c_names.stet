@@ -51,3 +51,12 @@ pub fn may_define(header: Str, name: Str) -> Bool {
     or is_limit
     or is_format
 }
+
+// Returns the words that a header turns into keywords or numbers, so that they can't be names.
+pub fn words_taken_by(header: Str) -> List<Text> {
+  match header {
+    "<stdbool.h>" => ["bool", "true", "false"]
+    "<complex.h>" | "<tgmath.h>" => ["complex"]
+    else => []
+  }
+}

@@ -1,5 +1,6 @@
 // What a student's file has declared so far, and C's rules for putting types together.
-import ./c_scalars { Spelled }
+import ./c_names
+import ./c_scalars { Spelled, Standard }
 import ./c_tokens { Refusal, Token }
 import ./c_types { CType, Kind, Length, Member }
 import ./layout { lay_out }
@@ -14,12 +15,81 @@ pub data Type { base: Base, layers: List<Layer> = [] }
 type Record { kind: Kind, state: State = :declared }
 type State = declared | being_defined | defined(CType, size: Size)
 
-pub type Scope { records: List<Record> = [], tags: Map<Text, Size> = Map() }
+// The word, if any, that says what kind of name a declaration makes.
+pub type Storage = typedef | static | extern | plain
+
+type Meaning { storage: Storage, of: Type }
+
+// As in C, tags are apart from the names of typedefs and variables.
+pub type Scope {
+  records: List<Record> = [],
+  tags: Map<Text, Size> = Map(),
+  names: Map<Text, Meaning> = Map(),
+  taken_by_headers: Set<Text> = Set(),
+}
 
 // C only promises 12 layers. With no limit, a type that was deep enough would use up the stack.
 const max_layers = 200
 
 pub fn Scope.new() -> Scope { Scope {} }
+
+pub fn Scope.can_be_name(self, word: Str) -> Bool {
+  not c_names.is_reserved(word) and not @taken_by_headers.has(word)
+}
+
+pub fn Scope.declare(edit self, name: Token, storage: Storage, declared: Type) {
+  if storage is :static | :plain and @size_of(declared) is none {
+    fail name.refusal("the type of {name.text} has no known size")
+  }
+
+  earlier = @names.get_or_insert(name.text, Meaning { storage, of: declared })
+  if not can_repeat(earlier.storage, storage) or not earlier.of.is_same(declared) {
+    fail name.refusal("{name.text} is already declared as something else")
+  }
+}
+
+// C lets a name be declared again, with the same type.
+table can_repeat(earlier: Storage, later: Storage) -> Bool {
+  :typedef          | :typedef           => true
+  :static           | :static or :extern => true
+  :extern or :plain | :extern or :plain  => true
+  _                 | _                  => false
+}
+
+fn Type.is_same(self, other: Type) -> Bool {
+  @layers == other.layers and match (@base, other.base) {
+    (:scalar(first), :scalar(second)) => first.identity == second.identity
+    else => @base == other.base
+  }
+}
+
+fn type_of(standard: Standard) -> Type { Type { base: :scalar(standard.spelled()) } }
+
+// A type such as `size_t` needs no #include, but a file's own meaning for the name comes first.
+pub fn Scope.type_named(edit self, name: Token) -> Type? {
+  if not @names.has(name.text) {
+    @declare(name, :typedef, type_of(try Standard.from_name(name.text)))
+  }
+
+  meaning = try @names.get(name.text)
+  if meaning.storage is :typedef { meaning.of } else { none }
+}
+
+pub fn Scope.include(edit self, header: Token) {
+  // `bool` is a macro, so a header would replace the file's own typedef without a complaint.
+  if @names.get("bool") is some(own) and not own.of.is_same(type_of(:bool)) {
+    fail header.refusal("{header.text} may redefine bool, so put its typedef below the #include")
+  }
+
+  @taken_by_headers.extend(c_names.words_taken_by(header.text))
+  for standard in Standard.all.filter(each => each.is_declared_by(header.text)) {
+    @declare(
+      Token { kind: :word, text: standard.name, line: header.line },
+      :typedef,
+      type_of(standard),
+    )
+  }
+}
 
 // Returns the record that a tag refers to, which is a new one if the tag is new or there's none.
 pub fn Scope.record_for(edit self, kind: Kind, tag: Token?) -> Size {
