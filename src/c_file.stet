@@ -10,8 +10,14 @@ import ./layout { lay_out }
 const max_record_size = 65_536
 const max_members = 100
 
-// The last token is the end of the file or a refusal, and is never consumed.
-type Reader { tokens: List<Token>, at: Size = 0, scope: Scope = Scope.new() }
+// The last token is the end of the file or a refusal, and is never consumed. `unless_prototype` is
+// the first thing in this declaration that only a prototype may have, such as the type FILE.
+type Reader {
+  tokens: List<Token>,
+  at: Size = 0,
+  scope: Scope = Scope.new(),
+  unless_prototype: Refusal? = none,
+}
 
 // What comes before the names in a declaration. `tag` is as in "struct node", and `defined` is the
 // record if its body is here.
@@ -24,8 +30,12 @@ pub fn read_records(file: [u8]) -> List<Definition> {
   var reader = Reader { tokens: c_directives.preprocess(c_tokens.tokenize(file)) }
   var definitions = List<Definition>()
   while reader.peek().kind is not :end {
-    found = reader.declaration() catch TooDeep(_) {
-      fail reader.peek().refusal("this is nested too deeply")
+    reader.unless_prototype = none
+    found = reader.declaration() catch e {
+      fail reader.unless_prototype else match e {
+        Refusal(refusal) => refusal
+        TooDeep(_) => reader.peek().refusal("this is nested too deeply")
+      }
     }
 
     if found is some(definition) { definitions.push(definition) }
@@ -44,6 +54,7 @@ fn Reader.declaration(edit self) -> Definition? {
 
   specifiers = @specifiers()
   first_name = if @peek().text == ";" { none } else { some(@declare_names(specifiers)) }
+  if first_name is none { @rule_out_prototype() }
   @expect_symbol(";")
   name = specifiers.tag else first_name else fail start.refusal("this declares nothing")
   Definition { name, record: try specifiers.defined }
@@ -54,11 +65,26 @@ fn Reader.declare_names(edit self, specifiers: Specifiers) -> Text {
   var names = List<Text>()
   while names.is_empty() or @eat(",") {
     (name, declared) = @named_type(specifiers.base)
+    if not declared.is_function() or specifiers.storage is :typedef { @rule_out_prototype() }
     @scope.declare(name, specifiers.storage, declared)
     names.push(name.text)
   }
 
   names[0]
+}
+
+fn Reader.allow_in_prototype(edit self, take refusal: Refusal) {
+  if @unless_prototype is none { @unless_prototype = refusal }
+}
+
+fn Reader.rule_out_prototype(self) {
+  if @unless_prototype is some(refusal) { fail refusal }
+}
+
+// Stands in for a type that the tutor doesn't know, which only a prototype may return.
+fn Reader.unknown_type(edit self, take refusal: Refusal) -> Type {
+  @allow_in_prototype(refusal)
+  Type { base: :void }
 }
 
 fn Reader.specifiers(edit self) -> Specifiers {
@@ -71,6 +97,8 @@ fn Reader.specifiers(edit self) -> Specifiers {
       is_constant = true
     } else if storage is :plain and storage_for(token.text) is some(given) {
       storage = given
+    } else if token.text is "inline" | "_Noreturn" | "volatile" {
+      @allow_in_prototype(@unexpected("a type"))
     } else if c_scalars.is_scalar_word(token.text) and found is none {
       words.push(token)
     } else if has_type {
@@ -80,10 +108,15 @@ fn Reader.specifiers(edit self) -> Specifiers {
       continue
     } else if token.text == "void" {
       found = Specifiers { base: Type { base: :void } }
+    } else if token.text == "enum" {
+      found = Specifiers { base: @unknown_type(@unexpected("a type")) }
+      @at += 1
+      _ = @name()
+      continue
     } else if c_names.is_reserved(token.text) {
       break
     } else {
-      base = @scope.type_named(token) else fail token.refusal("unknown type {token.text}")
+      base = @scope.type_named(token) else @unknown_type(token.refusal("unknown type {token.text}"))
       found = Specifiers { base }
     }
 
@@ -102,11 +135,11 @@ table storage_for(word: Str) -> Storage? {
   else      => none
 }
 
-fn Reader.scalar_type(self, words: [Token]) -> Type {
+fn Reader.scalar_type(edit self, words: [Token]) -> Type {
   first = words.first() else fail @unexpected("a type")
   spelling = words.map(word => word.text)
   spelled = c_scalars.from_words(spelling)
-    else fail first.refusal("the type {spelling.join(" ")} isn't supported")
+    else return @unknown_type(first.refusal("the type {spelling.join(" ")} isn't supported"))
   Type { base: :scalar(spelled) }
 }
 
@@ -138,6 +171,7 @@ fn Reader.record(edit self, kind: Kind) -> Specifiers {
 fn Reader.add_members(edit self, kind: Kind, keyword: Token, edit members: List<Member>) {
   start = @peek()
   specifiers = @specifiers()
+  @rule_out_prototype()
   if specifiers.storage is not :plain {
     fail start.refusal("a member can't be declared with {specifiers.storage.name}")
   }
@@ -204,7 +238,10 @@ fn Reader.declarator(edit self) -> Declarator {
   if is_nested { @expect_symbol(")") }
 
   var suffixes = List<Layer>()
-  while @eat("[") { suffixes.push(:array(@length())) }
+  while @peek().text is "[" | "(" {
+    suffixes.push(if @eat("[") { :array(@length()) } else { :function(@parameters()) })
+  }
+
   Declarator { name: inner.name, layers: pointers + suffixes.reversed() + inner.layers }
 }
 
@@ -217,6 +254,33 @@ fn Reader.length(edit self) -> Length {
 
   if @peek().kind is :refused { fail @unexpected("a length") }
   fail @peek().refusal("an array's length has to be a positive number, or #defined as one")
+}
+
+// Passes over a function's parameters and their parentheses, and returns them as they're written.
+// Nothing that they declare is seen outside them, so they may have any types.
+fn Reader.parameters(edit self) -> Text {
+  var closers = List<Text>(), text = ""
+  while text.is_empty() or not closers.is_empty() {
+    token = @peek()
+    is_in_length = closers.has("]")
+    is_allowed = match (token.kind, token.text[..]) {
+      (:word, word) => not word.starts_with("__attribute")
+      (:number, _) => is_in_length
+      (:symbol, "(" | "[") => {
+        closers.push(if token.text == "(" { ")" } else { "]" })
+        true
+      }
+      (:symbol, ")" | "]") => closers.pop() == token.text
+      (:symbol, symbol) => "*,.".contains(symbol) or is_in_length and "+-/%<>".contains(symbol)
+      else => false
+    }
+
+    if not is_allowed { fail @unexpected("a parameter") }
+    text.add("{token.text} ")
+    @at += 1
+  }
+
+  text
 }
 
 fn Reader.name(edit self) -> Token {
@@ -246,6 +310,7 @@ fn Reader.unexpected(self, expected: Str) -> Refusal {
     (:header, _) => "#include is only supported between declarations"
     (_, ":") => "bit-fields aren't supported"
     (_, "=") => "initial values aren't supported"
+    (_, "\{") if @at > 0 and @tokens[@at - 1].text == ")" => "a function's body isn't supported"
     (_, "enum") => "enums aren't supported"
     (_, "__attribute__" | "__attribute") => "attributes aren't supported"
     (_, word) if not @scope.can_be_name(word) => "{word} isn't supported here"

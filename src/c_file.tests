@@ -181,3 +181,42 @@ test "a variable needs a size and no initial value, and a member can't be static
   expect read("static extern int x;") == "1: extern isn't supported here"
   expect shown("static int a;") == "1: a member can't be declared with static"
 }
+
+test "a prototype is passed over, whatever types it has" {
+  expect shown(
+    "int a;",
+    """
+        int count(const struct node *first, bool all), other();
+        extern FILE *open_log(char const *restrict path, int (*filter)(), ...);
+        static inline long double mean(size_t n, const double values[n + 1][2]);
+        enum color pick(void); enum color pick(void);
+        void (*on_signal(int number, void (*handler)(int)))(int);
+        void only_here(union s *u);
+        """,
+  ) == "int a;"
+}
+
+test "a pointer to a function is a pointer, and a function isn't a member" {
+  expect shown("int (*a)(void), *(*b[2])(int c[3]); f *c;", "typedef void f(int);")
+    == "void *a; void *b[2]; void *c;"
+  expect shown("int *a(void);") == "1: the type of a has no known size"
+  expect shown("int a[2](void);") == "1: this array's elements have no known size"
+  expect shown("FILE *(*a)(void);") == "1: unknown type FILE"
+}
+
+test "what only looks like a prototype is refused" {
+  expect read("int main(void) \{ return 0; }") == "1: a function's body isn't supported"
+  expect read("void f(void) __attribute__((noreturn));") == "1: attributes aren't supported"
+  expect read("void f(int a __attribute__((unused)));") == "1: attributes aren't supported"
+  expect read("void f(struct s \{ int a; } *b);") == "1: expected a parameter, not '\{'"
+  expect read("void f(int a;\nstruct s \{ int a; };") == "1: expected a parameter, not ';'"
+  expect read("int f(3);") == "1: expected a parameter, not '3'"
+  expect read("_Pragma(\"pack(1)\")") == "1: _Pragma isn't supported here"
+  expect read("PACK(on);") == "1: unknown type PACK"
+  expect read("FILE *f(void),\n*log;") == "1: unknown type FILE"
+  expect read("typedef FILE *f(void);") == "1: unknown type FILE"
+  expect read("enum color;") == "1: enums aren't supported"
+  expect read("enum color\n\{ red };") == "1: enums aren't supported"
+  expect read("int f(void)[2];") == "1: a function can't return an array or a function"
+  expect read("typedef int f; int f(void);") == "1: f is already declared as something else"
+}

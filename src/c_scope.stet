@@ -7,10 +7,12 @@ import ./layout { lay_out }
 
 // A record is known by its position in the scope, since it may be defined after it's first named.
 pub type Base = void | scalar(Spelled) | record(Size)
-pub type Layer = constant | pointer | array(Length)
+pub type Layer = constant | pointer | array(Length) | function(parameters: Text)
 
 // The layers go from the base outward, so `char *names[3]` has a pointer and then an array.
 pub data Type { base: Base, layers: List<Layer> = [] }
+
+pub fn Type.is_function(self) -> Bool { @layers.last() is some(:function(_)) }
 
 type Record { kind: Kind, state: State = :declared }
 type State = declared | being_defined | defined(CType, size: Size)
@@ -18,7 +20,8 @@ type State = declared | being_defined | defined(CType, size: Size)
 // The word, if any, that says what kind of name a declaration makes.
 pub type Storage = typedef | static | extern | plain
 
-type Meaning { storage: Storage, of: Type }
+// A function's type isn't kept, since nothing that's laid out depends on it.
+type Meaning = typed(Storage, Type) | function
 
 // As in C, tags are apart from the names of typedefs and variables.
 pub type Scope {
@@ -38,12 +41,25 @@ pub fn Scope.can_be_name(self, word: Str) -> Bool {
 }
 
 pub fn Scope.declare(edit self, name: Token, storage: Storage, declared: Type) {
+  is_prototype = declared.is_function() and storage is not :typedef
+  if is_prototype { return @add_name(name, :function) }
   if storage is :static | :plain and @size_of(declared) is none {
     fail name.refusal("the type of {name.text} has no known size")
   }
 
-  earlier = @names.get_or_insert(name.text, Meaning { storage, of: declared })
-  if not can_repeat(earlier.storage, storage) or not earlier.of.is_same(declared) {
+  @add_name(name, :typed(storage, declared))
+}
+
+fn Scope.add_name(edit self, name: Token, meaning: Meaning) {
+  agrees = match (@names.get_or_insert(name.text, meaning), meaning) {
+    (:typed(earlier, first), :typed(later, second)) => {
+      can_repeat(earlier, later) and first.is_same(second)
+    }
+    (:function, :function) => true
+    else => false
+  }
+
+  if not agrees {
     fail name.refusal("{name.text} is already declared as something else")
   }
 }
@@ -71,13 +87,12 @@ pub fn Scope.type_named(edit self, name: Token) -> Type? {
     @declare(name, :typedef, type_of(try Standard.from_name(name.text)))
   }
 
-  meaning = try @names.get(name.text)
-  if meaning.storage is :typedef { meaning.of } else { none }
+  if @names.get(name.text) is some(:typed(:typedef, named)) { named } else { none }
 }
 
 pub fn Scope.include(edit self, header: Token) {
   // `bool` is a macro, so a header would replace the file's own typedef without a complaint.
-  if @names.get("bool") is some(own) and not own.of.is_same(type_of(:bool)) {
+  if @names.get("bool") is some(:typed(_, own)) and not own.is_same(type_of(:bool)) {
     fail header.refusal("{header.text} may redefine bool, so put its typedef below the #include")
   }
 
@@ -124,6 +139,9 @@ pub fn Scope.derive(self, inner: Type, layer: Layer, line: Int) -> Type {
   match layer {
     :constant => return inner.as_constant()
     :pointer => {}
+    :function(_) => if inner.layers.last() is some(:array(_) | :function(_)) {
+      fail Refusal { line, reason: "a function can't return an array or a function" }
+    }
     :array(length) => {
       size = @size_of(inner)
         else fail Refusal { line, reason: "this array's elements have no known size" }
@@ -138,13 +156,14 @@ pub fn Scope.derive(self, inner: Type, layer: Layer, line: Int) -> Type {
 
 // A constant array is an array of constants, and a second `const` changes nothing.
 pub fn Type.as_constant(self) -> Type {
+  if @is_function() { return self }
   last = @layers.find_last_where(layer => layer is not :array(_)) else -1
   var constant = copy self
   if @layers.get(last) != :constant { constant.layers.insert(last + 1, :constant) }
   constant
 }
 
-// Returns none for void, and for a record that isn't defined yet.
+// Returns none for void, a function, and a record that isn't defined yet.
 fn Scope.size_of(self, of: Type) -> Size? {
   var size: Size? = match of.base {
     :void => none
@@ -155,6 +174,7 @@ fn Scope.size_of(self, of: Type) -> Size? {
   for layer in of.layers {
     match layer {
       :constant => {}
+      :function(_) => size = none
       :pointer => size = c_types.Scalar.pointer.size
       :array(length) => size = (try size) * length
     }
@@ -165,6 +185,7 @@ fn Scope.size_of(self, of: Type) -> Size? {
 
 // Returns a member as the tutor shows it, or none if its type has no size.
 pub fn Scope.written_out(self, name: Str, of: Type) -> Member? {
+  if of.is_function() { return none }
   last_pointer = of.layers.find_last_where(layer => layer is :pointer)
   var member = match of.base {
     _ if last_pointer is not none => Member { name, c_type: :scalar(:pointer) }
