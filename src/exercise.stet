@@ -4,7 +4,8 @@ import ./c_types { CType, Part }
 import ./layout { Layout, lay_out }
 import ./rules { Rules }
 
-pub data Exercise { record: CType, questions: List<Question> }
+// `name` is the record's name in the student's file. One that the tutor made up has none.
+pub data Exercise { record: CType, questions: List<Question>, name: Text? = none }
 
 pub type Question =
   | offset_of(Part)

@@ -1,5 +1,6 @@
 // The course of a lesson: which exercise comes next, and what the student's answers mean.
 import random { Rng }
+import ./c_types { Definition }
 import ./exercise { Answer, Exercise }
 import ./generator { Level, Style }
 import ./inquiry { Attempt, Inquiry }
@@ -8,10 +9,13 @@ import ./probe { Probe }
 import ./progress { Progress }
 import ./reviewing { Diagnosis }
 import ./rules { Rules, explanations }
+import ./syllabus { Syllabus }
 
 pub type Tutor {
   rng: Rng,
   inquiry: Inquiry,
+  syllabus: Syllabus?,  // A lesson that isn't on a file has none.
+  is_latest_marked: Bool = false,
   pub readonly progress: Progress,
   pub readonly exercises_set: Size = 0,
 }
@@ -21,12 +25,27 @@ pub type Tutor {
 
 pub type Verdict = correct | explained(suspects: List<Rules>, exercises_covered: Size) | unexplained
 
-pub fn Tutor.new(seed: Int, level: Level) -> Tutor {
-  Tutor { rng: random.new(seed), inquiry: Inquiry.new(), progress: Progress.new(level) }
+pub fn Tutor.new(seed: Int, level: Level, records: List<Definition>? = none) -> Tutor {
+  Tutor {
+    rng: random.new(seed),
+    inquiry: Inquiry.new(),
+    syllabus: records.map(all => Syllabus.new(all)),
+    progress: Progress.new(level),
+  }
 }
 
-// With no suspects, any exercise separates them, so this is an ordinary one.
+// Only a lesson on a file runs out of exercises.
+pub fn Tutor.is_over(self) -> Bool {
+  @syllabus is some(file) and file.waiting.is_empty() and @is_next_record_due()
+}
+
+// An exercise that was skipped is never followed up, so that the student can always move on.
+fn Tutor.is_next_record_due(self) -> Bool {
+  not @is_latest_marked or @inquiry.suspects().is_empty()
+}
+
 pub fn Tutor.next_exercise(edit self) -> Probe {
+  require not @is_over()
   claim are_well_posed(result.exercise.questions, result.exercise.record)
 
   // The exercise is only said to be about explanations that are still suspected.
@@ -43,7 +62,16 @@ pub fn Tutor.next_exercise(edit self) -> Probe {
 
   style: Style = if @exercises_set % 2 == 0 { :offsets } else { :bytes }
   @exercises_set += 1
-  probe.search(@inquiry.suspects(), @progress.level, style, edit @rng)
+  is_record_due = @is_next_record_due()
+  @is_latest_marked = false
+  suspects = @inquiry.suspects()
+  if edit @syllabus is some(file) {
+    if is_record_due { return file.take_next() }
+    if file.take_follow_up(suspects) is some(follow_up) { return follow_up }
+  }
+
+  // With no suspects, any exercise separates them, so this is an ordinary one.
+  probe.search(suspects, @progress.level, style, edit @rng)
 }
 
 pub fn Tutor.mark(edit self, exercise: Exercise, given: [Answer]) -> Verdict {
@@ -96,6 +124,7 @@ pub fn Tutor.mark(edit self, exercise: Exercise, given: [Answer]) -> Verdict {
       :unexplained => [Diagnosis { listed: [], exercises_covered: 1 }]
     }
 
+  @is_latest_marked = true
   if exercise.answers(:real) == given {
     @inquiry = Inquiry.new()
     @progress.add_correct()

@@ -1,3 +1,4 @@
+import ./c_file
 import ./rules { Mistake, explanations }
 
 // Takes a lesson as a student who always follows these rules, until the tutor names them alone.
@@ -59,4 +60,50 @@ test "an exercise that isn't marked changes neither the progress nor the explana
     else panic("expected an explanation")
   for _ in 0..3 { expect lesson.next_exercise().told_apart == suspects }
   expect lesson.progress.answered == 1 and lesson.progress.level == 1
+}
+
+const quiz = """
+  struct p1 \{ char a; long b; char c; };
+  struct p2 \{ int i; int j; };
+  struct p3 \{ char a; int b; char c[2]; };
+  struct p4 \{ short s; int i; struct \{ int d; char e; } inner; char z; };
+  """
+
+// Takes a lesson on the quiz by each of these rules in turn, where none is a skip. Returns each
+// exercise's record, with a * for each explanation that it was chosen for.
+fn course_of(replies: [Rules?]) -> Text {
+  var lesson = Tutor.new(1, 1, c_file.read_records(quiz)), course = List<Text>()
+  for reply in replies {
+    probe = lesson.next_exercise()
+    name = probe.exercise.name?.trim_prefix("struct ") else "made-up"
+    course.push("{name}{"*".repeat(probe.told_apart.size)}")
+    if reply is some(rules) {
+      _ = lesson.mark(probe.exercise, probe.exercise.answers(rules))
+    }
+  }
+
+  if lesson.is_over() { course.push("end") }
+  course.join(" ")
+}
+
+const right: Rules? = Rules.real
+const wrong: Rules? = Rules.one(:no_trailing_padding)
+
+test "a file's records are each set once, in order, and then the lesson is over" {
+  expect course_of([right, none, right]) == "p1 p2 p3"
+  expect course_of([right, none, right, right]) == "p1 p2 p3 p4 end"
+}
+
+test "a follow-up is the first record that tells the explanations apart, or else is made up" {
+  expect course_of([wrong, wrong, wrong, wrong, right, right])
+    == "p1 p4** p3* made-up* made-up* p2 end"
+}
+
+test "a skip is followed by the file's next record, and keeps the explanations" {
+  expect course_of([wrong, none, none, wrong, none]) == "p1 p4** p2 p3 made-up** end"
+}
+
+test "the last record is followed up too" {
+  expect course_of([right, right, right, wrong]) == "p1 p2 p3 p4"
+  expect course_of([right, right, right, wrong, right]) == "p1 p2 p3 p4 made-up* end"
 }

@@ -1,0 +1,45 @@
+// The records of a student's own file that are still to be set, and the exercises on them.
+import ./c_types { Definition }
+import ./exercise { Exercise, Question }
+import ./posing { are_well_posed }
+import ./probe { Probe }
+import ./rules { Rules }
+
+pub type Syllabus { pub readonly waiting: List<Definition> }
+
+pub fn Syllabus.new(take records: List<Definition>) -> Syllabus { Syllabus { waiting: records } }
+
+pub fn Syllabus.take_next(edit self) -> Probe {
+  require not @waiting.is_empty()
+
+  Probe(exercise_on(@waiting.remove(0)), [])
+}
+
+// Takes the first record that tells all the suspects apart, if there is one.
+pub fn Syllabus.take_follow_up(edit self, suspects: [Rules]) -> Probe? {
+  for at in 0..@waiting.size {
+    trial = Probe(exercise_on(@waiting[at]), suspects)
+    if trial.told_apart.size == suspects.size {
+      _ = @waiting.remove(at)
+      return trial
+    }
+  }
+
+  none
+}
+
+pub fn exercise_on(definition: Definition) -> Exercise {
+  claim are_well_posed(result.questions, result.record)
+
+  var questions = List<Question>()
+  for at, member in definition.record.whole().children() {
+    if at > 0 { questions.push(:offset_of(member)) }
+    last = member.last_element()
+    if last.c_type is :record(_, members) {
+      questions.push(:offset_of(last.child(members.size - 1)))
+    }
+  }
+
+  questions.push(:total_size)
+  Exercise { record: definition.record, questions, name: definition.name }
+}
