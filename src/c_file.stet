@@ -188,7 +188,7 @@ fn Reader.add_members(edit self, kind: Kind, keyword: Token, edit members: List<
     members.push(member)
 
     // A huge member is caught before it can overflow the record's size.
-    so_far = CType.record(kind, members)
+    so_far = CType.record(kind, copy members)
     if lay_out(member.c_type, :real).size > max_record_size
         or lay_out(so_far, :real).size > max_record_size {
       fail keyword.refusal("this {kind.name} is over {max_record_size.with_commas()} bytes")

@@ -134,7 +134,7 @@ pub fn Scope.end_definition(edit self, id: Size, record: CType) {
 }
 
 // Returns the type with one more layer on the outside.
-pub fn Scope.derive(self, inner: Type, layer: Layer, line: Int) -> Type {
+pub fn Scope.derive(self, take inner: Type, layer: Layer, line: Int) -> Type {
   if inner.layers.size >= max_layers { fail Refusal { line, reason: "this is nested too deeply" } }
   match layer {
     :constant => return inner.as_constant()

@@ -2,6 +2,9 @@
 import cli
 import io
 import printf
+import ./c_file
+import ./c_tokens { Refusal }
+import ./c_types { Definition }
 import ./exercise { Answer, Exercise, Question }
 import ./generator { Level }
 import ./notation
@@ -18,26 +21,27 @@ data Options {
   level: Level = 1,  // start here: 2 adds nesting and unions
   rounds: Rounds?,   // stop after this many exercises
   seed: Int?,        // repeat the lesson that had this seed
+  from: cli.File?,   // set exercises on the records in this C file
 }
 
 Options is cli.Cli {
-  level as "--level N", rounds as "--rounds N", seed as "--seed N"
+  level as "--level N", rounds as "--rounds N", seed as "--seed N", from as "--from FILE"
 }
 
 // The ways that a student can leave an exercise unfinished.
 type Interruption = skipped | quit
 
 // The questions that are asked are those of the record that was just shown.
-claim before ask_all(exercise, _) {
+claim before ask_all(exercise, _, _) {
   last wording.heading(_, _, probe) returned _ and probe.exercise == exercise
 }
 
 // Wherever an exercise comes from, its questions name the parts that they're marked by.
-claim before ask_all(exercise, _) { posing.are_well_posed(exercise.questions, exercise.record) }
+claim before ask_all(exercise, _, _) { posing.are_well_posed(exercise.questions, exercise.record) }
 
 // Feedback is on the answers that were just given, and calls them correct exactly when they are.
 claim before wording.feedback(exercise, given, verdict) {
-  last ask_all(asked, _) returned answers
+  last ask_all(asked, _, _) returned answers
     and asked == exercise
     and answers == given
     and (verdict is :correct) == (given == exercise.answers(:real))
@@ -56,7 +60,15 @@ claim before wording.feedback(exercise, given, verdict) {
 
 fn main() -> u8 {
   options = cli.read<Options>("padding-tutor") catch e { return cli.report(e) }
-  teach(options) catch e {
+  var records: List<Definition>? = none
+  if options.from is some(file) {
+    records = records_in(file) catch Unusable(unusable) {
+      io.print_error(unusable.message)
+      return 2
+    }
+  }
+
+  teach(options, records) catch e {
     if e.reason is :closed { return 141 }  // As after `| head`, which needs no message.
     return io.report(1, "padding-tutor: {e}")
   }
@@ -64,18 +76,39 @@ fn main() -> u8 {
   0
 }
 
-fn teach(options: Options) {
+// Why there can't be a lesson on a file.
+type Unusable { message: Text }
+
+fn records_in(file: cli.File) -> List<Definition> {
+  records = c_file.read_records(io.read(file.path())) catch e {
+    fail Unusable {
+      message: match e {
+        Refusal(refusal) => "{file.text()}:{refusal.line}: {refusal.reason}"
+        io.Error(error) => error.unquoted()
+      },
+    }
+  }
+
+  if records.is_empty() {
+    fail Unusable { message: "{file.text()}: no struct or union is defined" }
+  }
+
+  records
+}
+
+fn teach(options: Options, records: List<Definition>?) {
   // No finished exercise goes unmarked.
-  claim after ask_all(asked, _) returned answers { wording.feedback(asked, answers, _) called }
+  claim after ask_all(asked, _, _) returned answers { wording.feedback(asked, answers, _) called }
 
   seed = options.seed else Random.below(1_000_000)
-  var lesson = Tutor.new(seed, options.level), input = io.stdin()
-  io.write_stdout(wording.greeting(seed, options.level))
-  while options.rounds != lesson.exercises_set {
+  var lesson = Tutor.new(seed, options.level, records), input = io.stdin()
+  help: Text = if records is none { wording.help } else { wording.help_for_files() }
+  io.write_stdout(wording.greeting(seed, options.level, options.from?.text()))
+  while options.rounds != lesson.exercises_set and not lesson.is_over() {
     probe = lesson.next_exercise()
     exercise = probe.exercise
     io.write_stdout(wording.heading(lesson.exercises_set, lesson.progress.level, probe))
-    given = ask_all(exercise, edit input) catch Interruption(interruption) {
+    given = ask_all(exercise, help, edit input) catch Interruption(interruption) {
       if interruption is :quit { break }
       io.write_stdout(wording.solution(exercise))
       continue
@@ -87,22 +120,24 @@ fn teach(options: Options) {
   io.write_stdout(wording.summary(lesson.progress))
 }
 
-fn ask_all(exercise: Exercise, edit input: io.Reader) -> List<Answer> {
+fn ask_all(exercise: Exercise, help: Str, edit input: io.Reader) -> List<Answer> {
   // Each question is asked once, in order, and its answer is kept in its place.
-  claim before ask(question, _) { exercise.questions.get(ask.calls.size) == question }
+  claim before ask(question, _, _) { exercise.questions.get(ask.calls.size) == question }
   claim if succeeds {
     result.size == exercise.questions.size and every at, answer in result {
-      any ask(question, _) returned typed { question == exercise.questions[at] and typed == answer }
+      any ask(question, _, _) returned typed {
+        question == exercise.questions[at] and typed == answer
+      }
     }
   }
 
   var given = List<Answer>()
-  for question in exercise.questions { given.push(ask(question, edit input)) }
+  for question in exercise.questions { given.push(ask(question, help, edit input)) }
   given
 }
 
 // A line that can't be read as an answer isn't a wrong answer, so the question is asked again.
-fn ask(question: Question, edit input: io.Reader) -> Answer {
+fn ask(question: Question, help: Str, edit input: io.Reader) -> Answer {
   claim if succeeds {
     last read_reply returned line and spelling.spells(line, result, question)
   }
@@ -118,7 +153,7 @@ fn ask(question: Question, edit input: io.Reader) -> Answer {
     match line.trim().lower_ascii() {
       "quit" | "q" | "exit" => fail Interruption.quit
       "skip" => fail Interruption.skipped
-      "help" | "?" => io.write_stdout(wording.help)
+      "help" | "?" => io.write_stdout(help)
       else => io.write_stdout("  {notation.hint(question)}\n")
     }
   }

@@ -1,5 +1,6 @@
 // These tests run the real main on a simulated machine.
-import server/scenarios { CommandResult, run_command }
+import shlex
+import server/scenarios { CommandResult, run_command, write_file }
 import ./rules { Rules, explanations }
 import ./wavering_student { typed_while_wavering }
 
@@ -523,5 +524,77 @@ test "options out of range are refused" with scenarios {
     }
 
     expect run_command("--rounds 0").exit_code == 2
+  })
+}
+
+test "a refused file gets just its first fault, on standard error" with scenarios {
+  with_tool(() => {
+    write_file(
+      "flags.h",
+      """
+        struct fine \{ char a; int b; };
+        /* two
+           lines */
+        struct flags \{
+            char kind;
+            unsigned ready : 1;
+            long double x;
+        };
+
+        """,
+    )
+    expect run_command("--from flags.h --seed 1")
+      == CommandResult { exit_code: 2, stderr: "flags.h:6: bit-fields aren't supported\n" }
+
+    write_file(
+      "wire.h",
+      """
+        #include <stdint.h>
+
+        #pragma pack(1)
+        struct header \{ uint8_t kind; uint32_t length; };
+
+        """,
+    )
+    expect run_command("--from wire.h --seed 1")
+      == CommandResult { exit_code: 2, stderr: "wire.h:3: this # line isn't supported\n" }
+  })
+}
+
+test "a file that's missing or has no records is refused" with scenarios {
+  with_tool(() => {
+    expect run_command("--from lab.h")
+      == CommandResult { exit_code: 2, stderr: "lab.h: no such file or folder\n" }
+
+    write_file("lab.h", each("", "struct node; int count(struct node *first);"))
+    expect run_command("--from lab.h")
+      == CommandResult { exit_code: 2, stderr: "lab.h: no struct or union is defined\n" }
+  })
+}
+
+test "with a file, help gives the sizes of its types too, and --help lists the option"
+    with scenarios {
+  with_tool(() => {
+    write_file("lab.h", "struct s \{ bool a; };")
+    output = run_command("--from lab.h", input: "help\n").stdout
+    expect wording.help.lines().all(line => output.contains("\n{line}\n"))
+    expect output.contains("pointers 8.\n  bool is 1 byte, and long long and size_t 8.")
+    expect output.contains("\n  and int64_t and uint64_t 8.\n  A scalar is aligned")
+    expect output.lines().all(line => line.char_count() <= 80)
+    expect not run_command("", input: "help\n").stdout.contains("size_t")
+    expect run_command("--help").stdout.contains("\n  --from FILE ")
+  })
+}
+
+test "the greeting's options repeat a lesson on a file, whatever its name" with scenarios {
+  name = each("lab.h", "my lab's $1.h", "-lab.h")
+  input = "8\n16\n17\n4\n9\nskip\n"  // The second exercise is made up.
+  with_tool(() => {
+    write_file(name, "struct s \{ char a; long b; char c; };")
+    lesson = run_command("--from={shlex.quote(name)} --level 2", input: input)
+    advised = lesson.stdout.lines()[0].cut('(').1?.strip_suffix(" repeats this lesson)")
+      else panic("expected options")
+    expect lesson.stdout.contains("== Exercise 2 (level 2) ")
+    expect lesson.exit_code == 0 and run_command(advised, input: input) == lesson
   })
 }

@@ -1,4 +1,6 @@
-// What the tutor says. Every line fits in 80 columns, apart from a greeting with a very long seed.
+// What the tutor says. Every line fits in 80 columns, apart from a greeting with long options, and
+// a record from a file that has long names or very deep nesting.
+import shlex
 import ./drawing
 import ./exercise { Answer, Exercise, Question, Store }
 import ./generator { Level }
@@ -8,13 +10,19 @@ import ./progress { Progress }
 import ./rules { Mistake, Rules }
 import ./tutor { Verdict }
 
-pub fn greeting(seed: Int, level: Level) -> Text {
+pub fn greeting(seed: Int, level: Level, file: Str?) -> Text {
   level_option = if level > 1 { " --level {level}" } else { "" }
+  file_option = if file is some(name) { " {option_for(name)}" } else { "" }
   """
-    Structure Padding Tutor (--seed {seed}{level_option} repeats this lesson)
+    Structure Padding Tutor (--seed {seed}{level_option}{file_option} repeats this lesson)
     The machine is x86-64 Linux. Type help for its rules, skip, or quit.
 
     """
+}
+
+// Writes the option so that it can be pasted into a shell, whatever the file's name is.
+fn option_for(file: Str) -> Text {
+  "--from{if file.starts_with("-") { "=" } else { " " }}{shlex.quote(file)}"
 }
 
 pub const help = """
@@ -29,8 +37,22 @@ pub const help = """
 
   """
 
+const sizes_in_files = """
+    bool is 1 byte, and long long and size_t 8. A sign doesn't change a size.
+    int8_t and uint8_t are 1 byte, int16_t and uint16_t 2, int32_t and uint32_t 4,
+    and int64_t and uint64_t 8.
+
+  """
+
+// The sizes of the types that only a file has go just below the others.
+pub fn help_for_files() -> Text {
+  (sizes, rest) = help.cut('\n')
+  "{sizes}\n{sizes_in_files}{rest else panic("help has several lines")}"
+}
+
 pub fn heading(number: Int, level: Level, probe: Probe) -> Text {
-  title = "== Exercise {number} (level {level}) ".pad_end(78, '=')
+  subject = probe.exercise.name else "level {level}"
+  title = "== Exercise {number} ({subject}) ".pad_end(78, '=')
   "\n{title}\n{purpose(probe.told_apart)}\n{probe.exercise.record.declare("v", "    ")}\n\n"
 }
 
