@@ -1,5 +1,6 @@
 import random
 import ./c_types { Member }
+import ./drawn_records { drawn_definitions }
 import ./exercise { Store }
 import ./generator { Level, Style }
 import ./literal_student { span_by_the_rules }
@@ -233,3 +234,87 @@ fn expect_summary(row: PrintedRow, ruler: Str, record: CType) {
     if pitch == 3 or byte % 4 == 0 { expect ruler[byte * pitch..].cut(' ').0 == "{byte}" }
   }
 }
+
+// Reads a row whose columns end where their titles do.
+fn read_row_below(titles: Str, line: Str) -> PrintedRow {
+  [offset_end, size_end, end] = ["offset", "size", "align"].map(title => {
+    (titles.find_bytes(title) else panic("expected a title")) + title.size
+  }) else panic("there are three")
+
+  (name, some(offset)) = line[..offset_end].cut_last(' ') else panic("expected a gap")
+  expect line[offset_end] == ' '
+  span = Span {
+    offset: offset.to_int() else panic("expected an offset"),
+    size: line[offset_end..size_end].trim_start().to_int() else panic("expected a size"),
+    alignment: line.slice(size_end, end)?.trim_start().to_int() else 1,
+  }
+
+  PrintedRow { name: name.trim(), span, bar: line.slice(end + 2, line.size)?.char_list() else [] }
+}
+
+// Returns whether a part is in an array of more than four records, and not in its first or last.
+fn is_left_out(part: Part, record: CType) -> Bool {
+  var position = 0, count = 1
+  for depth, step in part.route {
+    if record.follow(part.route[..depth]) is :array(element, length) {
+      position = position * length + step
+      count *= length
+      if element is :record(_, _) and count > 4 and 0 < position < count - 1 { return true }
+    } else {
+      position = 0
+      count = 1
+    }
+  }
+
+  false
+}
+
+test "whatever a drawing of a file's record leaves out, the rest is where the rules put it" (
+  seed: Int,
+) {
+  record = drawn_definitions(seed, 1)[0].record
+  lines = drawn(record).lines().map(line => "{line}")
+  var rows =
+    lines[1..].filter(line => line.trim() != "...").map(line => read_row_below(lines[0], line))
+  summary = rows.pop() else panic("expected a row")
+  expect summary.span == span_by_the_rules(record, record.whole())
+
+  // An array's scalars share the array's row, and an array of records has none of its own.
+  shown = record.parts().filter(part => {
+    has_row = if part.last_element().c_type is :record(_, _) {
+      part.c_type is :record(_, _)
+    } else {
+      not part.name.ends_with("]")
+    }
+
+    has_row and not is_left_out(part, record)
+  })
+
+  expect rows.filter(row => row.name != "padding").map(row => (row.name, row.span))
+    == shown.map(part => (part.name, span_by_the_rules(record, part)))
+
+  // A byte is in one padding row for each record that's shown, holds it and has no member there.
+  records = [record.whole()] + shown.filter(part => part.c_type is :record(_, _))
+  gaps = records.flat_map(outer => {
+    whole = span_by_the_rules(record, outer)
+    members = outer.children().map(member => span_by_the_rules(record, member))
+    bytes_of(whole).filter(byte => not members.any(span => span.offset <= byte < span.end()))
+  })
+
+  expect rows.filter(row => row.name == "padding").flat_map(row => bytes_of(row.span)).sorted()
+    == gaps.sorted()
+  if summary.bar.is_empty() { return }
+
+  expect lines.all(line => line.char_count() <= 80)
+  pitch = summary.bar.size.ceil_div(summary.span.size)
+  scalars = record.parts().filter(part => part.c_type is :scalar(_))
+  for byte in 0..summary.span.size {
+    expect (summary.bar[byte * pitch] != '.') == is_covered(byte, record, scalars)
+    for row in rows {
+      expect (row.bar.get(byte * pitch) is some(symbol) and symbol != ' ')
+        == bytes_of(row.span).has(byte)
+    }
+  }
+}
+
+fn bytes_of(span: Span) -> List<Int> { List.filled_by(span.size, at => span.offset + at) }

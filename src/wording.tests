@@ -1,9 +1,13 @@
 import random
 import ./advice_reader { untrue_sentences }
+import ./c_file
+import ./drawn_records { drawn_definitions }
 import ./generator { Style }
 import ./literal_student { Reading, work_by_the_words }
 import ./rules { explanations }
-import ./screen_reader { read_exercise }
+import ./screen_reader { part_named, read_exercise }
+import ./syllabus { exercise_on }
+import ./tutor { Tutor }
 
 test "the C and the questions on the screen are the exercise that's marked" (
   seed: Int,
@@ -41,7 +45,52 @@ test "working by a name's words gives the answers that it's named for, however t
   style: Style,
 ) {
   var rng = random.new(seed)
-  exercise = generator.generate(edit rng, level, style)
+  expect_names_to_fit(generator.generate(edit rng, level, style))
+}
+
+test "on a file's record too, a name's words give its answers and all advice is true" (seed: Int) {
+  exercise = exercise_on(drawn_definitions(seed, 1)[0])
+  expect_names_to_fit(exercise)
+  expect Mistake.all.flat_map(mistake => untrue_sentences(advice(mistake), exercise)) == []
+}
+
+test "in a lesson on a file, the listed words fit the answers and really are told apart" (
+  seed: Int,
+  choice: u16,
+) {
+  student = bullets([explanations[choice % explanations.size]])
+  var lesson = Tutor.new(seed, 1, drawn_definitions(seed, 6))
+  while lesson.exercises_set < 8 and not lesson.is_over() {
+    probe = lesson.next_exercise()
+    worked = ([Rules.real] + probe.told_apart).map(rules => {
+      work_by_the_words(probe.exercise, bullets([rules]))
+    })
+
+    expect Set.of(worked).size == worked.size
+    given = work_by_the_words(probe.exercise, student)
+    match lesson.mark(probe.exercise, given) {
+      :correct => expect given == worked[0]
+      :explained(named, _) => {
+        expect named.all(rules => work_by_the_words(probe.exercise, bullets([rules])) == given)
+      }
+      :unexplained => panic("this student follows one of the explanations")
+    }
+  }
+}
+
+test "the C and the questions for a file's record are the exercise that's marked" (seed: Int) {
+  exercise = exercise_on(drawn_definitions(seed, 1)[0])
+  (_, some(source)) = heading(1, 1, Probe(exercise, [])).cut_text("=\n") else panic("expected C")
+  [printed] = c_file.read_records(source) else panic("expected one record")
+  for question in exercise.questions {
+    :offset_of(part) = question else continue
+    expect part_named(printed.record, prompt(question).words().list()[2]).route == part.route
+  }
+
+  expect exercise_on(printed).answers(:real) == exercise.answers(:real)
+}
+
+fn expect_names_to_fit(exercise: Exercise) {
   expect work_by_the_words(exercise, "") == exercise.answers(:real)
 
   misnamed = explanations.filter(rules => {
