@@ -1,0 +1,160 @@
+#!/usr/bin/env python3
+"""Gives gcc and the built tutor the same C files, and has gcc confirm all that the tutor says.
+
+Half of the files are damaged. The tutor may refuse those, but if it doesn't, gcc has to agree.
+An argument sets the number of files.
+"""
+import os
+import pathlib
+import platform
+import random
+import re
+import shutil
+import subprocess
+import sys
+
+HEADERS = "#include <stdbool.h>\n#include <stddef.h>\n#include <stdint.h>\n"
+SCALARS = [
+    "char", "signed char", "unsigned char", "short", "unsigned short int", "int", "unsigned", "signed",
+    "long", "unsigned long int", "long long", "unsigned long long int", "float", "double", "bool",
+    "size_t", *(f"{sign}int{bits}_t" for sign in ("", "u") for bits in (8, 16, 32, 64)),
+]
+LENGTHS = ["1", "2", "3", "5", "010", "0x3", "2u", "N"]
+GAPS = [" "] * 30 + ["\n", "\r\n", "\t", "/* int z; */", "// ; \\\n long z;\n", " \\\n", "/*\n#if 0\n*/"]
+DAMAGE = [
+    *"*()[]{};,:=", "const", "long", "unsigned", "struct", "union", "typedef", "static", "void", "0",
+    "m0", "t1", "s1", "N", "bool", "size_t", "/*", "*/", "//", "\\", "__int128", "_Complex", "_Atomic",
+    "__attribute__((packed))", "\n#pragma pack(2)\n", "\n#define N 4\n", "\n#define m1 2\n",
+]
+
+
+class Author:
+    """Writes a file that the tutor has to accept, as a list of words."""
+
+    def __init__(self, rng):
+        self.rng, self.types, self.names, self.headings = rng, [], 0, []
+
+    def fresh(self, prefix):
+        self.names += 1
+        return f"{prefix}{self.names}"
+
+    def declarator(self, name):
+        words = [name]
+        for _ in range(self.rng.choice([0, 0, 0, 1, 1, 2])):
+            words = self.rng.choice([
+                ["*", *words], ["*", "const", *words], ["(", *words, ")"],
+                [*words, "[", self.rng.choice(LENGTHS), "]"], [*words, "[", "2", "]"],
+            ])
+        return words
+
+    def specifiers(self, may_nest):
+        if may_nest and self.rng.random() < 0.2:
+            return self.record(self.rng.choice([None, self.fresh("s")]), False)
+        if may_nest and self.types and self.rng.random() < 0.3:
+            return self.rng.choice(self.types).split()
+        words = self.rng.choice(SCALARS).split() + ["const"] * (self.rng.random() < 0.2)
+        self.rng.shuffle(words)
+        return words
+
+    def record(self, tag, may_nest):
+        kind = self.rng.choice(["struct", "struct", "union"])
+        words = [kind, tag or "", "{"]
+        for at in range(self.rng.randint(1, 4)):
+            words += self.specifiers(may_nest) + self.declarator(f"m{at}")
+            words += [",", *self.declarator(f"n{at}"), ";"] if self.rng.random() < 0.2 else [";"]
+        if tag:
+            self.types.append(f"{kind} {tag}")
+        return words + ["}"]
+
+    def declaration(self):
+        name = self.fresh("t")
+        if self.headings and self.rng.random() < 0.3:
+            words = ["typedef", *self.specifiers(False), *self.declarator(name), ";"]
+            self.types.append(name)
+            return words
+        tag = self.rng.choice([None, self.fresh("s")])
+        record = self.record(tag, True)
+        self.headings.append(f"{record[0]} {tag}" if tag else name)
+        storage = self.rng.choice(["typedef", "static", ""])
+        if storage == "typedef":
+            self.types.append(name)
+        return [storage, *record, name, ";"] if storage or not tag else [*record, ";"]
+
+
+def compile_errors(source):
+    command = ["gcc", "-fsyntax-only", "-w", "-x", "c", "-"]
+    return subprocess.run(command, input=source.encode(), capture_output=True).stderr.decode()
+
+
+def assertions(page, record):
+    """Returns C that only compiles if the page's answers and drawing are true of the record."""
+    facts = [f"offsetof({record}, {name}) == {offset}"
+             for name, offset in re.findall(r"^  Offset of v\.(\S+) in v: (\d+)", page, re.M)]
+    facts.append(f"sizeof({record}) == " + re.search(r"^  Size of v: (\d+)", page, re.M)[1])
+    for name, offset, size, alignment in re.findall(r"^ +(\S+) +(\d+) +(\d+) +(\d)\b", page, re.M):
+        part = f"(({record} *)0)->{name}"
+        facts.append(f"offsetof({record}, {name}) == {offset} && sizeof {part} == {size}"
+                     f" && _Alignof({part}) == {alignment}")
+    return "".join(f'_Static_assert({fact}, "");\n' for fact in facts)
+
+
+def confirm(source, pages):
+    """Has gcc confirm each page against the file itself, and against the C that's on the page."""
+    source += "\n\n#undef m1\n"
+    for at, page in enumerate(pages):
+        # Damage can turn a record's first name into a pointer to it.
+        name = re.search(r"\((.*)\)", page)[1]
+        source += f"typedef __typeof__({name}) named{at}; extern named{at} one{at};\n"
+        is_record = f"__builtin_classify_type(one{at}) >= 12"
+        source += f"typedef __typeof__(*__builtin_choose_expr({is_record}, &one{at}, one{at})) own{at};\n"
+        printed = re.search(r"^    (struct|union) \{.*?^    \}", page, re.S | re.M)[0]
+        source += f"typedef {printed} printed{at};\n"
+        source += assertions(page, f"own{at}") + assertions(page, f"printed{at}")
+    errors = compile_errors(source)
+    assert not errors, source + errors
+
+
+def try_file(seed):
+    """Returns whether the tutor accepted the file."""
+    rng = random.Random(seed)
+    author = Author(rng)
+    words = [word for _ in range(3) for word in author.declaration()]
+    is_damaged = seed % 2 == 1
+    if is_damaged:
+        at = rng.randrange(len(words))
+        words[at:at + rng.randint(0, 1)] = rng.choices(DAMAGE, k=rng.randint(0, 1))
+    source = HEADERS + "#define N 3\n" + "".join(word + rng.choice(GAPS) for word in words)
+    pathlib.Path("lab.h").write_bytes(source.encode())
+    command = [os.environ["PROGRAM"], "--from", "lab.h"]
+    tutor = subprocess.run(command, input="skip\n" * 9, capture_output=True, text=True)
+    if tutor.returncode != 0:
+        assert tutor.returncode == 2 and not tutor.stdout, (source, tutor)
+        assert re.fullmatch(r"lab\.h:(\d+:)? .*\n", tutor.stderr), (source, tutor)
+        assert is_damaged or re.search("over (65,536|100)", tutor.stderr), (source, tutor)
+        return False
+    pages = tutor.stdout.split("== Exercise")[1:]
+    assert is_damaged or [re.search(r"\((.*)\)", page)[1] for page in pages] == author.headings, source
+    confirm(source, pages)
+    return True
+
+
+def check_familiar_headers():
+    """No macro of a header that the tutor claims to know may replace the file's own unnoticed."""
+    for header in "assert ctype inttypes stdarg stdbool stddef stdint stdio stdlib string".split():
+        include = f"#include <{header}.h>\n"
+        macros = subprocess.check_output(["gcc", "-dM", "-E", "-"], input=include, text=True)
+        for name in re.findall(r"^#define ([A-Za-z]\w*) ", macros, re.M):
+            pathlib.Path("lab.h").write_text(f"#define {name} 7\n{include}struct s {{ char a[{name}]; }};")
+            tutor = subprocess.run([os.environ["PROGRAM"], "--from", "lab.h"], input=b"", capture_output=True)
+            assert tutor.returncode == 2, (header, name)
+
+
+if not shutil.which("gcc") or (sys.platform, platform.machine()) != ("linux", "x86_64"):
+    with open(os.environ["SKIP_FILE"], "w") as reason:
+        reason.write("it needs gcc on x86-64 Linux")
+    sys.exit(0)
+
+count = int(sys.argv[1]) if len(sys.argv) > 1 else 600
+accepted = [seed for seed in range(count) if try_file(seed)]
+assert sum(seed % 2 == 0 for seed in accepted) > 0.45 * count and any(seed % 2 for seed in accepted)
+check_familiar_headers()
