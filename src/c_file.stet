@@ -7,6 +7,8 @@ import ./c_tokens { Refusal, Token }
 import ./c_types { CType, Definition, Kind, Length, Member }
 import ./layout { lay_out }
 
+part c_parameters
+
 const max_record_size = 65_536
 const max_members = 100
 
@@ -254,33 +256,6 @@ fn Reader.length(edit self) -> Length {
 
   if @peek().kind is :refused { fail @unexpected("a length") }
   fail @peek().refusal("an array's length has to be a positive number, or #defined as one")
-}
-
-// Passes over a function's parameters and their parentheses, and returns them as they're written.
-// Nothing that they declare is seen outside them, so they may have any types.
-fn Reader.parameters(edit self) -> Text {
-  var closers = List<Text>(), text = ""
-  while text.is_empty() or not closers.is_empty() {
-    token = @peek()
-    is_in_length = closers.has("]")
-    is_allowed = match (token.kind, token.text[..]) {
-      (:word, word) => not word.starts_with("__attribute")
-      (:number, _) => is_in_length
-      (:symbol, "(" | "[") => {
-        closers.push(if token.text == "(" { ")" } else { "]" })
-        true
-      }
-      (:symbol, ")" | "]") => closers.pop() == token.text
-      (:symbol, symbol) => "*,.".contains(symbol) or is_in_length and "+-/%<>".contains(symbol)
-      else => false
-    }
-
-    if not is_allowed { fail @unexpected("a parameter") }
-    text.add("{token.text} ")
-    @at += 1
-  }
-
-  text
 }
 
 fn Reader.name(edit self) -> Token {

@@ -204,12 +204,19 @@ test "a pointer to a function is a pointer, and a function isn't a member" {
   expect shown("FILE *(*a)(void);") == "1: unknown type FILE"
 }
 
+test "a missing comma doesn't make a pointer to a function" {
+  expect shown("short (*a) (*b);") == "1: expected a parameter, not '*'"
+  expect read("void f(int a int b);") == "1: int isn't supported here"
+  expect read("void f(int a,);") == "1: expected a parameter, not ')'"
+  expect read("void f(int a, int (*a)(int b));") == "1: there's already a parameter a"
+}
+
 test "what only looks like a prototype is refused" {
   expect read("int main(void) \{ return 0; }") == "1: a function's body isn't supported"
   expect read("void f(void) __attribute__((noreturn));") == "1: attributes aren't supported"
   expect read("void f(int a __attribute__((unused)));") == "1: attributes aren't supported"
-  expect read("void f(struct s \{ int a; } *b);") == "1: expected a parameter, not '\{'"
-  expect read("void f(int a;\nstruct s \{ int a; };") == "1: expected a parameter, not ';'"
+  expect read("void f(struct s \{ int a; } *b);") == "1: expected ')', not '\{'"
+  expect read("void f(int a;\nstruct s \{ int a; };") == "1: expected ')', not ';'"
   expect read("int f(3);") == "1: expected a parameter, not '3'"
   expect read("_Pragma(\"pack(1)\")") == "1: _Pragma isn't supported here"
   expect read("PACK(on);") == "1: unknown type PACK"
