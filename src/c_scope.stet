@@ -31,8 +31,9 @@ pub type Scope {
   taken_by_headers: Set<Text> = Set(),
 }
 
-// C only promises 12 layers. With no limit, a type that was deep enough would use up the stack.
-const max_layers = 200
+// C only promises 12 layers. With no limit, a type that was deep enough would use up the stack, and
+// the memory for a drawing grows with the square of the depth.
+const max_layers = 64
 
 pub fn Scope.new() -> Scope { Scope {} }
 
