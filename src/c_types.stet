@@ -104,6 +104,10 @@ pub fn Part.first_element(self) -> Part {
 }
 
 pub fn Part.last_element(self) -> Part {
+  claim every record: CType {
+    if is_part_of(self, record) { is_part_of(result, record) }
+  }
+
   if @c_type is :array(_, length) { @child(length - 1).last_element() } else { self }
 }
 
