@@ -14,9 +14,21 @@ pub type Probe { pub readonly exercise: Exercise, pub readonly told_apart: List<
     }
   }
 
+pub spec fn tells_apart(exercise: Exercise, suspects: [Rules]) -> Bool {
+  every i in 0..suspects.size {
+    exercise.answers(suspects[i]) != exercise.answers(:real) and every j in 0..i {
+      exercise.answers(suspects[i]) != exercise.answers(suspects[j])
+    }
+  }
+}
+
 // Of suspects that answer alike, only the first is kept.
 pub fn Probe.new(take exercise: Exercise, suspects: [Rules]) -> Probe {
   claim every kept in result.told_apart { suspects.has(kept) }
+
+  claim result.exercise == old exercise
+  claim (result.told_apart.size == suspects.size) == tells_apart(result.exercise, suspects)
+  claim if result.told_apart.size == suspects.size { result.told_apart == suspects }
 
   // A suspect is only left out if its answers are correct, or are those of one that's kept.
   claim every suspect in suspects {
@@ -28,9 +40,12 @@ pub fn Probe.new(take exercise: Exercise, suspects: [Rules]) -> Probe {
 
   var seen: List<List<Answer>> = [exercise.answers(:real)]
   var told_apart = List<Rules>()
-  for suspect in suspects {
+  for done, suspect in suspects {
     invariant seen.size == told_apart.size + 1 and seen[0] == exercise.answers(:real)
     invariant every at, kept in told_apart { seen[at + 1] == exercise.answers(kept) }
+    invariant told_apart.size <= done
+    invariant (told_apart.size == done) == tells_apart(exercise, suspects[..done])
+    invariant if told_apart.size == done { told_apart == suspects[..done] }
 
     answers = exercise.answers(suspect)
     if not seen.has(answers) {

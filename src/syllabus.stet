@@ -2,7 +2,7 @@
 import ./c_types { Definition }
 import ./exercise { Exercise, Question }
 import ./posing { are_well_posed }
-import ./probe { Probe }
+import ./probe { Probe, tells_apart }
 import ./rules { Rules }
 
 pub type Syllabus { pub readonly waiting: List<Definition> }
@@ -11,12 +11,25 @@ pub fn Syllabus.new(take records: List<Definition>) -> Syllabus { Syllabus { wai
 
 pub fn Syllabus.take_next(edit self) -> Probe {
   require not @waiting.is_empty()
+  claim result.exercise == exercise_on((old @waiting)[0]) and result.told_apart == []
+  claim @waiting == (old @waiting)[1..]
 
   Probe(exercise_on(@waiting.remove(0)), [])
 }
 
 // Takes the first record that tells all the suspects apart, if there is one.
 pub fn Syllabus.take_follow_up(edit self, suspects: [Rules]) -> Probe? {
+  spec before = old @waiting
+  claim match result {
+    some(chosen) => chosen.told_apart == suspects and any at in 0..before.size {
+      chosen.exercise == exercise_on(before[at])
+        and @waiting == before[..at] + before[at + 1..]
+        and every earlier in 0..at { not tells_apart(exercise_on(before[earlier]), suspects) }
+    }
+    none => @waiting == before
+      and every record in before { not tells_apart(exercise_on(record), suspects) }
+  }
+
   for at in 0..@waiting.size {
     trial = Probe(exercise_on(@waiting[at]), suspects)
     if trial.told_apart.size == suspects.size {
@@ -29,6 +42,7 @@ pub fn Syllabus.take_follow_up(edit self, suspects: [Rules]) -> Probe? {
 }
 
 pub fn exercise_on(definition: Definition) -> Exercise {
+  claim result.record == definition.record and result.name == definition.name
   claim are_well_posed(result.questions, result.record)
 
   var questions = List<Question>()

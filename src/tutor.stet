@@ -57,6 +57,13 @@ pub fn Tutor.next_exercise(edit self) -> Probe {
     @inquiry.evidence.size > 0 and inquiry.explains(rules, @inquiry.evidence)
   }
 
+  // On a file, what follows a skip is the next record, and isn't chosen for any explanation.
+  claim if old @syllabus is some(file) and not old @is_latest_marked {
+    result.told_apart == [] and result.exercise == syllabus.exercise_on(file.waiting[0])
+  }
+
+  claim not @is_latest_marked
+
   // An exercise that's set and then skipped leaves the review as it was.
   claim @progress.diagnoses == old @progress.diagnoses
 
