@@ -102,11 +102,13 @@ def confirm(source, pages):
     """Has gcc confirm each page against the file itself, and against the C that's on the page."""
     source += "\n\n#undef m1\n"
     for at, page in enumerate(pages):
-        # Damage can turn a record's first name into a pointer to it.
-        name = re.search(r"\((.*)\)", page)[1]
-        source += f"typedef __typeof__({name}) named{at}; extern named{at} one{at};\n"
-        is_record = f"__builtin_classify_type(one{at}) >= 12"
-        source += f"typedef __typeof__(*__builtin_choose_expr({is_record}, &one{at}, one{at})) own{at};\n"
+        # Damage can turn a record's first name into a pointer to it, or a pointer to such a pointer.
+        own = re.search(r"\((.*)\)", page)[1]
+        for depth in range(4):
+            value = f"value{at}_{depth}"
+            source += f"extern __typeof__({own}) {value};\n"
+            own = f"*__builtin_choose_expr(__builtin_classify_type({value}) >= 12, &{value}, {value})"
+        source += f"typedef __typeof__({own}) own{at};\n"
         printed = re.search(r"^    (struct|union) \{.*?^    \}", page, re.S | re.M)[0]
         source += f"typedef {printed} printed{at};\n"
         source += assertions(page, f"own{at}") + assertions(page, f"printed{at}")
