@@ -4,6 +4,11 @@
 - Only a long name from the file may take a line past 80 columns. But the greeting stays on one line,
   so a drawn seed with a level and a file name takes it past 80. So does the indent of a record that's
   nested about 17 deep, since it's printed as any other is. Should either be wrapped?
+- `#include <...>` is to be passed over, but a header can silently change a `#define` above it, as
+  <limits.h> turns `NAME_MAX` into 255. Rule 9 comes first, so such a length is refused, unless the
+  header is one of the ten in src/c_names.stet and has no such macro. Is that too strict?
+- The ticket gives no limit on nesting, but without one a file could crash the tutor. So a type may
+  have 64 stars, `const`s and lengths, and braces or parentheses may nest 200 deep. Is that enough?
 
 ## Rules that must always hold
 1. If my answer is correct, it's accepted. If it isn't, I'm not told that it is.
@@ -68,6 +73,7 @@
   none of those fits, only the numbers are shown.
 - An array of more than four records, counting all its dimensions, is drawn as its first and last,
   with `...` between them. The row for all of `v` still shows every element.
+- The ruler leaves out a last number that doesn't fit in the chart.
 
 ### With `--from`
 - Each record that's defined at the top level is set once, in the file's order. Its heading has its
@@ -80,3 +86,16 @@
 - A follow-up is the first record not yet set that tells all the explanations apart, and otherwise is
   made up. The lesson ends when the file's next record is due and none is left.
 - `help` also gives the sizes of the types that only a file can have.
+- The greeting quotes the file's name if a shell needs that, and has `--from=` if it starts with `-`.
+- A record that's over a limit is refused at its first line. A nested record counts as a member, and
+  so does each member in it. An array counts once.
+- `bool`, `size_t` and `int8_t` to `uint64_t` need no `#include`. A file may have its own typedef for
+  one, which is then written out, unless it disagrees with a header that declares it, or is a `bool`
+  above any `#include`. `_Bool` is `bool`.
+- A number is a whole one, read as C reads it, so `010` is 8 there. Any other `#define` is refused.
+- An include guard comes before all else that the file defines. If its `#define` has a number, its
+  `#endif` has to end the file. An `#include` can't be inside a declaration.
+- A prototype, and the parameters of a pointer to a function, may have types that the tutor doesn't
+  know. Two prototypes of one function aren't compared.
+- A variable may be `static` or `extern`. Unless it's `extern`, its record has to be defined above it.
+- A word that gcc has taken, such as `asm`, `linux` or `__int128`, can't be a name.

@@ -7,6 +7,7 @@ answer. If several do, it picks a next exercise that tells them apart.
     stet build
     tmp/main                         # go on until you type quit
     tmp/main --level 3 --rounds 10   # start with deep nesting, and stop after ten exercises
+    tmp/main --from lab.h            # practice on the records in your own C file
     tmp/main --seed 5                # the lesson below
 
 ```text
@@ -55,6 +56,78 @@ scalars and arrays, 2 adds nested structs and unions, and 3 nests them more deep
 The tutor knows 17 misunderstandings, which src/rules.stet lists, and also tries them two at a time,
 unless the two contradict each other or add up to another explanation.
 
+## Your own records
+With `--from FILE`, each struct and union that's defined at the top level of the file is set once.
+A follow-up comes from the file if one of its records will do, and `skip` always moves on to the next
+record. Given this lab.h:
+
+```c
+#include <stdint.h>
+#define CORNERS 5
+
+typedef struct { short x, y; } point_t;
+struct shape {
+    uint8_t kind;
+    point_t corners[CORNERS];
+    const char *name;
+};
+```
+
+`tmp/main --from lab.h` sets `point_t`, and then this:
+
+```text
+== Exercise 2 (struct shape) =================================================
+
+    struct {
+        uint8_t kind;
+        struct {
+            short x;
+            short y;
+        } corners[5];
+        void *name;
+    } v;
+
+Offset of v.corners in v? 2
+Offset of v.corners[4].y in v? 20
+Offset of v.name in v? 24
+Size of v? 32
+
+Correct.
+
+  part        offset size align  0   4   8   12  16  20  24  28
+  kind             0    1     1  █
+  padding          1    1         .
+  corners[0]       2    4     2    ────
+    corners[0].x   2    2     2    ██
+    corners[0].y   4    2     2      ██
+  ...
+  corners[4]      18    4     2                    ────
+    corners[4].x  18    2     2                    ██
+    corners[4].y  20    2     2                      ██
+  padding         22    2                              ..
+  name            24    8     8                          ████████
+  all of v         0   32     8  █.████████████████████..████████
+```
+
+**The file may hold**
+- Struct and union definitions, forward declarations, typedefs, and variables without initial values.
+- Members that are `char`, `short`, `int`, `long` or `long long`, signed or unsigned, `float`,
+  `double`, `bool`, `size_t`, `int8_t` to `uint64_t`, pointers, nested or earlier records, typedef
+  names, and arrays of these. They may be `const`, or several to a declaration.
+- Array lengths that are a positive number, or a name from `#define NAME number`.
+- Comments, `#include <...>`, an include guard, `#pragma once` and function prototypes, which are all
+  passed over. No header is read, so the tutor assumes that the file's names aren't a header's macros.
+
+**Anything else is refused.** The tutor prints the first such place, as in `lab.h:6: bit-fields aren't
+supported`, and exits with 2. It also exits with 2 if the file can't be read or has no records. Among
+what's refused:
+- Bit-fields, enums, attributes, unnamed members, `long double`, `volatile`, lengths such as `N + 1`,
+  initial values, function bodies and other `#` lines.
+- Unknown types, even behind a pointer as in `FILE *log`, and names that C forbids repeating.
+- A record of over 65,536 bytes, or over 100 members when it's written out, or with no members.
+- A length whose `#define` is above an `#include` that may redefine it, as <limits.h> does `NAME_MAX`.
+- A type with over 64 stars, `const`s and lengths, or braces or parentheses nested over 200 deep.
+
 ## What's proved
 These hold for every record, answer and line, provided that the tutor doesn't crash or hang.
 
@@ -66,13 +139,13 @@ These hold for every record, answer and line, provided that the tutor doesn't cr
 - A question's name for a part, such as `b[1].c`, leads to the part that it's marked by. Each
   assigned value fits its member. That no two members share a name is only tested.
 - These proofs stop at src/abi.stet and src/posing.stet, which are our reading of the ABI and of C.
-  That a compiler agrees is only tested.
+  That a compiler agrees is only tested. With `--from`, they begin once the file has been read.
 
 **Reading and marking**
 - A line is read as an answer exactly when it spells that answer, by the rules in src/spelling.stet.
   Such a line is never asked again or taken for a command.
 - Every correct answer, typed as the tutor shows it, is read as that answer. This leaves out empty
-  records, which the generator is proved never to make.
+  records, which the generator is proved never to make. That a file's are refused is only tested.
 - Every finished exercise is marked on the answers that were read. Its feedback begins with
   "Correct." if they're all correct, and otherwise with "Not quite."
 - These proofs begin once a line has come from the input, and stop before the feedback is written.
@@ -86,6 +159,13 @@ These hold for every record, answer and line, provided that the tutor doesn't cr
   which were wrong. Each gives wrong answers to the new exercise, and no two give the same ones.
 - These proofs are about the mistaken rules as the code has them, and not about their names.
 
+**The order of a file's records**
+- When the next record is due, it's the first that hasn't been set. After a skip it's always due, and
+  isn't said to be chosen for any explanation. A record that's set leaves the list, and no other does.
+- The search for a follow-up takes the first record on which every explanation gives wrong answers
+  and no two give the same ones, and finds nothing only if there's no such record. When it's run, and
+  when the lesson ends, are only tested.
+
 **The closing review**
 - An explanation's count is exactly the number of exercises after which it was the only one left,
   less those that a later diagnosis covers without listing it, alone or in a pair. It has an entry
@@ -96,15 +176,20 @@ These hold for every record, answer and line, provided that the tutor doesn't cr
 - That a compiler agrees. On any machine, the tutor has to give gcc's recorded answers to the 32
   exercises in test/gcc_answers.txt. Where there's gcc on x86-64 Linux, a script confirms that file,
   and has gcc answer 120 of the built tutor's exercises and confirm their drawings.
+- Reading a file, and refusing one. Tests try each kind of declaration and refusal. Where there's gcc,
+  a script draws 600 files and damages half of them. For each that the tutor accepts, gcc has to
+  compile it and confirm every answer and every part's row in the drawing.
+- Which questions are asked about a file's record.
 - That the printed C and questions are the exercise that's marked. Tests read them back.
 - The drawing. Tests read back its numbers, padding, ruler and bytes, and compare them with a plain
-  model of the layout and with the bytes that were marked.
+  model of the layout and with the bytes that were marked. They do so for records such as a file may
+  have too, where some rows or the whole chart are left out.
 - Getting lines from the input, the commands, and printing the corrections and the tutor's decisions.
 - The review's order and its printing. Tests work it out again from the diagnoses on the screen.
 - That each mistaken rule does what its name says. A simulated student works generated exercises by
   the printed words of every name and pair, and tries aligning by whole size on the record itself
   too, unless they forbid it. Each rule also has an example worked by hand, and gcc's own flags act
-  out three of them.
+  out three of them. The student works records such as a file may have too.
 - That the tutor's list leaves out no pair. It explains a simulated student who follows any two
   names, apart from aligning a record both by its whole size and like its first member.
 - That the advice is true. Tests take each sentence as a fact, and try it on generated records.
