@@ -43,7 +43,6 @@ pub fn Probe.new(take exercise: Exercise, suspects: [Rules]) -> Probe {
   for done, suspect in suspects {
     invariant seen.size == told_apart.size + 1 and seen[0] == exercise.answers(:real)
     invariant every at, kept in told_apart { seen[at + 1] == exercise.answers(kept) }
-    invariant told_apart.size <= done
     invariant (told_apart.size == done) == tells_apart(exercise, suspects[..done])
     invariant if told_apart.size == done { told_apart == suspects[..done] }
 
