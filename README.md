@@ -160,11 +160,11 @@ These hold for every record, answer and line, provided that the tutor doesn't cr
 - These proofs are about the mistaken rules as the code has them, and not about their names.
 
 **The order of a file's records**
-- When the next record is due, it's the first that hasn't been set. After a skip it's always due, and
-  isn't said to be chosen for any explanation. A record that's set leaves the list, and no other does.
+- After a skip comes the first record that hasn't been set, and no explanation is listed above it.
 - The search for a follow-up takes the first record on which every explanation gives wrong answers
-  and no two give the same ones, and finds nothing only if there's no such record. When it's run, and
-  when the lesson ends, are only tested.
+  and no two give the same ones, and finds nothing only if there's no such record.
+- Taking the next record, or a follow-up, removes just that record from those still to be set. Which
+  of the two comes after a marked exercise, and when the lesson ends, are only tested.
 
 **The closing review**
 - An explanation's count is exactly the number of exercises after which it was the only one left,
