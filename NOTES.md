@@ -1,14 +1,9 @@
 # Notes
 
 ## Open questions about the spec
-- Only a long name from the file may take a line past 80 columns. But the greeting stays on one line,
-  so a drawn seed with a level and a file name takes it past 80. So does the indent of a record that's
-  nested about 17 deep, since it's printed as any other is. Should either be wrapped?
-- `#include <...>` is to be passed over, but a header can silently change a `#define` above it, as
-  <limits.h> turns `NAME_MAX` into 255. Rule 9 comes first, so such a length is refused, unless the
-  header is one of the ten in src/c_names.stet and has no such macro. Is that too strict?
-- The ticket gives no limit on nesting, but without one a file could crash the tutor. So a type may
-  have 64 stars, `const`s and lengths, and braces or parentheses may nest 200 deep. Is that enough?
+- A record is to be picked as it was before the limit of six questions. But a long one may tell the
+  explanations apart only by questions that are left out. Rule 4 comes first, so such a record isn't
+  taken as that follow-up, and waits its turn. Should it be taken, with another six questions?
 
 ## Rules that must always hold
 1. If my answer is correct, it's accepted. If it isn't, I'm not told that it is.
@@ -27,6 +22,8 @@
    refuses rather than guesses.
 10. Rules 3 and 4 hold on my own records too.
 11. Whatever the drawing leaves out, what it shows is the layout that I was marked against.
+12. However long my record is, I'm asked six questions on it at most, and the last is its size.
+13. I'm marked and diagnosed on just the questions that I was asked.
 
 ## Other rules that a student would notice
 - A name's words change only what they mention. Everything else goes by the rules in `help`.
@@ -74,17 +71,21 @@
 - An array of more than four records, counting all its dimensions, is drawn as its first and last,
   with `...` between them. The row for all of `v` still shows every element.
 - The ruler leaves out a last number that doesn't fit in the chart.
+- The tutor's lines fit in 80 columns, apart from the greeting, a line with a long name from the
+  file, and the indent of a very deep record.
 
 ### With `--from`
 - Each record that's defined at the top level is set once, in the file's order. Its heading has its
   tag, or else the first name that it declares.
 - It's printed as `v`, with typedefs and earlier records written out, and every pointer as `void *`.
   Other scalars keep their spelling, without `const`.
-- Each of its own members is asked for its offset, unless it's the first. One that's a record, or an
-  array of them, is also asked for its last record's last member. The size of `v` comes last.
+- Each of its own members has a question on its offset, unless it's the first. One that's a record, or
+  an array of them, also has one on its last record's last member. The size of `v` comes last.
+- Of more than six questions, just the first three and the last three are kept, so a nested member
+  may keep one of its two. Nothing is said of the rest, even after `skip`.
 - "Giving longs and pointers 4 bytes" leaves `long long`, `size_t`, `int64_t` and `uint64_t` at 8.
-- A follow-up is the first record not yet set that tells all the explanations apart, and otherwise is
-  made up. The lesson ends when the file's next record is due and none is left.
+- A follow-up is the first record not yet set whose kept questions tell all the explanations apart,
+  and otherwise is made up. The lesson ends when the file's next record is due and none is left.
 - `help` also gives the sizes of the types that only a file can have.
 - The greeting quotes the file's name if a shell needs that, and has `--from=` if it starts with `-`.
 - A record that's over a limit is refused at its first line. A nested record counts as a member, and
@@ -93,6 +94,8 @@
   one, which is then written out, unless it disagrees with a header that declares it, or is a `bool`
   above any `#include`. `_Bool` is `bool`.
 - A number is a whole one, read as C reads it, so `010` is 8 there. Any other `#define` is refused.
+- A length is refused if its `#define` is above an `#include`, unless the header is one of the ten in
+  src/c_names.stet and has no such macro.
 - An include guard comes before all else that the file defines. If its `#define` has a number, its
   `#endif` has to end the file. An `#include` can't be inside a declaration.
 - A prototype, and the parameters of a pointer to a function, may have types that the tutor doesn't
