@@ -1,5 +1,5 @@
 // The records of a student's own file that are still to be set, and the exercises on them.
-import ./c_types { Definition }
+import ./c_types { CType, Definition }
 import ./exercise { Exercise, Question }
 import ./posing { are_well_posed }
 import ./probe { Probe, tells_apart }
@@ -17,7 +17,8 @@ pub fn Syllabus.take_next(edit self) -> Probe {
   Probe(exercise_on(@waiting.remove(0)), [])
 }
 
-// Takes the first record that tells all the suspects apart, if there is one.
+// Takes the first record that tells all the suspects apart, if there is one. Only the questions
+// that its exercise keeps count, since the student never answers the others.
 pub fn Syllabus.take_follow_up(edit self, suspects: [Rules]) -> Probe? {
   spec before = old @waiting
   claim match result {
@@ -45,8 +46,13 @@ pub fn exercise_on(definition: Definition) -> Exercise {
   claim result.record == definition.record and result.name == definition.name
   claim are_well_posed(result.questions, result.record)
 
+  questions = shortened(all_questions_on(definition.record))
+  Exercise { record: definition.record, questions, name: definition.name }
+}
+
+fn all_questions_on(record: CType) -> List<Question> {
   var questions = List<Question>()
-  for at, member in definition.record.whole().children() {
+  for at, member in record.whole().children() {
     if at > 0 { questions.push(:offset_of(member)) }
     last = member.last_element()
     if last.c_type is :record(_, members) {
@@ -55,5 +61,13 @@ pub fn exercise_on(definition: Definition) -> Exercise {
   }
 
   questions.push(:total_size)
-  Exercise { record: definition.record, questions, name: definition.name }
+  questions
+}
+
+const kept_at_each_end = 3
+
+// Nothing is marked until the last question, and one slip among many would spoil the diagnosis.
+fn shortened(take questions: List<Question>) -> List<Question> {
+  if questions.size <= 2 * kept_at_each_end { return questions }
+  questions.first_items(kept_at_each_end) + questions.last_items(kept_at_each_end)
 }

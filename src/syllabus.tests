@@ -13,3 +13,16 @@ test "each member but the first is asked about, and the last member of each one'
   expect asked_about(struct_of([inner, :array(:array(inner, 3), 2), struct_of([int()])]))
     == "a.b b b[1][2].b c c.a size"
 }
+
+test "six questions are all asked, and of more, just the first three and the last three" {
+  expect asked_about(struct_of(List.filled(6, int()))) == "b c d e f size"
+  expect asked_about(struct_of(List.filled(7, int()))) == "b c d f g size"
+  expect asked_about(union_of(List.filled(26, int()))) == "b c d y z size"
+}
+
+test "questions are counted and not members, so a nested member may keep one of its two" {
+  inner = struct_of([char(), int()])
+  expect asked_about(struct_of([inner, inner, inner, inner])) == "a.b b b.b d d.b size"
+  expect asked_about(struct_of([int(), int(), int(), inner, :array(inner, 2), int()]))
+    == "b c d e[1].b f size"
+}

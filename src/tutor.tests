@@ -69,10 +69,10 @@ const quiz = """
   struct p4 \{ short s; int i; struct \{ int d; char e; } inner; char z; };
   """
 
-// Takes a lesson on the quiz by each of these rules in turn, where none is a skip. Returns each
+// Takes a lesson on a file by each of these rules in turn, where none is a skip. Returns each
 // exercise's record, with a * for each explanation that it was chosen for.
-fn course_of(replies: [Rules?]) -> Text {
-  var lesson = Tutor.new(1, 1, c_file.read_records(quiz)), course = List<Text>()
+fn course_of(replies: [Rules?], file: Str = quiz) -> Text {
+  var lesson = Tutor.new(1, 1, c_file.read_records(file)), course = List<Text>()
   for reply in replies {
     probe = lesson.next_exercise()
     name = probe.exercise.name?.trim_prefix("struct ") else "made-up"
@@ -106,4 +106,24 @@ test "a skip is followed by the file's next record, and keeps the explanations" 
 test "the last record is followed up too" {
   expect course_of([right, right, right, wrong]) == "p1 p2 p3 p4"
   expect course_of([right, right, right, wrong, right]) == "p1 p2 p3 p4 made-up* end"
+}
+
+test "a record waits its turn if only questions that are left out tell the explanations apart" {
+  // Leaving out all padding, and giving longs 4 bytes, differ here only on the offsets of f and g.
+  members = "short a; char b, c; short d; char e; long f; char g; int h, i;"
+  file = "struct p1 \{ {members} }; struct p2 \{ {members} };"
+  packed: Rules? = Rules.one(:no_padding)
+  expect course_of([packed, right, right], file) == "p1 made-up** p2 end"
+  expect course_of([packed, right, right], "{file} struct p3 \{ char a; long b, c, d, e, f, g; };")
+    == "p1 p3** p2 end"
+}
+
+test "a record waits its turn if only a question that's left out shows the one explanation" {
+  file = """
+    struct p1 \{ int a; struct \{ int x, y; } b; };
+    struct p2 \{ int a, b, c, d; struct \{ int x, y; } e; int f, g; };
+    struct p3 \{ int a, b, c, d; struct \{ int x, y; } e; int f; };
+    """
+
+  expect course_of([Rules.one(:inner_offsets), right, right], file) == "p1 p3* p2 end"
 }
