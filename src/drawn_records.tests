@@ -3,14 +3,20 @@
 import random { Rng }
 import ./c_types { CType, Definition, Kind, Member, Scalar }
 
-pub fn drawn_definitions(seed: Int, count: Size) -> List<Definition> {
+pub fn drawn_definitions(seed: Int, count: Size, most_members: Int = 4) -> List<Definition> {
   var rng = random.new(seed)
-  List.filled_by(count, at => Definition { name: "r{at}", record: drawn_record(edit rng, 2) })
+  List.filled_by(count, at => Definition {
+    name: "r{at}",
+    record: drawn_record(edit rng, 2, most_members),
+  })
 }
 
-fn drawn_record(edit rng: Rng, depth: Int) -> CType {
+fn drawn_record(edit rng: Rng, depth: Int, most_members: Int = 4) -> CType {
   kind: Kind = if rng.chance(0.3) { :union } else { :struct }
-  :record(kind, List.filled_by(rng.between(1, 4), at => drawn_member(edit rng, at, depth)))
+  :record(
+    kind,
+    List.filled_by(rng.between(1, most_members), at => drawn_member(edit rng, at, depth)),
+  )
 }
 
 fn drawn_member(edit rng: Rng, at: Int, depth: Int) -> Member {

@@ -59,7 +59,9 @@ test "in a lesson on a file, the listed words fit the answers and really are tol
   choice: u16,
 ) {
   student = bullets([explanations[choice % explanations.size]])
-  var lesson = Tutor.new(seed, 1, drawn_definitions(seed, 6))
+
+  // With up to 16 members, most records have more questions than are asked.
+  var lesson = Tutor.new(seed, 1, drawn_definitions(seed, 6, most_members: each(4, 16)))
   while lesson.exercises_set < 8 and not lesson.is_over() {
     probe = lesson.next_exercise()
     worked = ([Rules.real] + probe.told_apart).map(rules => {

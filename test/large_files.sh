@@ -8,6 +8,8 @@ repeat() { yes "$2" | head -n "$1" | tr -d '\n'; }
 { echo 'union u {'; seq -f 'struct { char c; } m%g[65536];' 50; echo '};'; } > largest.h
 yes 0 | "$PROGRAM" --from largest.h --rounds 1 > out
 grep -qx '  wrong  Size of v: 65536, not 0' out
+test "$(grep -c 'v? 0$' out)" = 6
+test "$(grep -cE '^  (right|wrong)  ' out)" = 6
 
 # 100 records inside each other, each in an array of 12 dimensions.
 lengths=$(repeat 12 '[1]')
