@@ -53,6 +53,7 @@ const integer_scalars: List<Scalar> = [
 
 pub fn generate(edit rng: Rng, level: Level, style: Style) -> Exercise {
   claim are_well_posed(result.questions, result.record)
+  claim result.name is none
   claim 0 < lay_out(result.record, :real).size <= style.max_size
 
   loop {

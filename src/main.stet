@@ -11,6 +11,7 @@ import ./notation
 import ./posing
 import ./rules { explanations }
 import ./spelling
+import ./syllabus
 import ./tutor { Tutor }
 import ./wording
 
@@ -38,6 +39,11 @@ claim before ask_all(exercise, _, _) {
 
 // Wherever an exercise comes from, its questions name the parts that they're marked by.
 claim before ask_all(exercise, _, _) { posing.are_well_posed(exercise.questions, exercise.record) }
+
+// However long a record from the file is, it gets six questions at most, and the last is its size.
+claim before ask_all(exercise, _, _) {
+  if exercise.name is not none { syllabus.is_short_and_ends_with_size(exercise.questions) }
+}
 
 // Feedback is on the answers that were just given, and calls them correct exactly when they are.
 claim before wording.feedback(exercise, given, verdict) {

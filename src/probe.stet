@@ -62,6 +62,7 @@ const tries_per_kind = 200
 // the most. It prefers the given style, and only goes above the student's level to do better.
 pub fn search(suspects: [Rules], level: Level, style: Style, edit rng: Rng) -> Probe {
   claim are_well_posed(result.exercise.questions, result.exercise.record)
+  claim result.exercise.name is none
   claim every kept in result.told_apart { suspects.has(kept) }
 
   var best = Probe(generator.generate(edit rng, level, style), suspects)

@@ -42,9 +42,14 @@ pub fn Syllabus.take_follow_up(edit self, suspects: [Rules]) -> Probe? {
   none
 }
 
+pub spec fn is_short_and_ends_with_size(questions: [Question]) -> Bool {
+  questions.size <= 6 and questions.last() is some(:total_size)
+}
+
 pub fn exercise_on(definition: Definition) -> Exercise {
   claim result.record == definition.record and result.name == definition.name
   claim are_well_posed(result.questions, result.record)
+  claim is_short_and_ends_with_size(result.questions)
 
   questions = shortened(all_questions_on(definition.record))
   Exercise { record: definition.record, questions, name: definition.name }
@@ -68,6 +73,9 @@ const kept_at_each_end = 3
 
 // Nothing is marked until the last question, and one slip among many would spoil the diagnosis.
 fn shortened(take questions: List<Question>) -> List<Question> {
+  spec all = old questions
+  claim result == if all.size <= 6 { all } else { all[..3] + all[all.size - 3..] }
+
   if questions.size <= 2 * kept_at_each_end { return questions }
   questions.first_items(kept_at_each_end) + questions.last_items(kept_at_each_end)
 }

@@ -47,6 +47,9 @@ fn Tutor.is_next_record_due(self) -> Bool {
 pub fn Tutor.next_exercise(edit self) -> Probe {
   require not @is_over()
   claim are_well_posed(result.exercise.questions, result.exercise.record)
+  claim if result.exercise.name is not none {
+    syllabus.is_short_and_ends_with_size(result.exercise.questions)
+  }
 
   // The exercise is only said to be about explanations that are still suspected.
   claim every rules in result.told_apart { (old @inquiry).suspects().has(rules) }
