@@ -109,6 +109,11 @@ Correct.
   all of v         0   32     8  █.████████████████████..████████
 ```
 
+**A record gets six questions at most.** If it has more, just the first three and the last three are
+asked, so the size of `v` is still last. The marks, the diagnosis and the answers after `skip` cover
+only those, and a follow-up has to tell the explanations apart by them. The whole record is still
+printed and drawn.
+
 **The file may hold**
 - Struct and union definitions, forward declarations, typedefs, and variables without initial values.
 - Members that are `char`, `short`, `int`, `long` or `long long`, signed or unsigned, `float`,
@@ -159,10 +164,12 @@ These hold for every record, answer and line, provided that the tutor doesn't cr
   which were wrong. Each gives wrong answers to the new exercise, and no two give the same ones.
 - These proofs are about the mistaken rules as the code has them, and not about their names.
 
-**The order of a file's records**
+**A file's records**
+- An exercise on one has six questions at most, and the last is the size of `v`.
 - After a skip comes the first record that hasn't been set, and no explanation is listed above it.
 - The search for a follow-up takes the first record on which every explanation gives wrong answers
-  and no two give the same ones, and finds nothing only if there's no such record.
+  to the questions that are asked, and no two give the same ones. It finds nothing only if there's
+  no such record.
 - Taking the next record, or a follow-up, removes just that record from those still to be set. Which
   of the two comes after a marked exercise, and when the lesson ends, are only tested.
 
@@ -179,7 +186,7 @@ These hold for every record, answer and line, provided that the tutor doesn't cr
 - Reading a file, and refusing one. Tests try each kind of declaration and refusal. Where there's gcc,
   a script draws 600 files and damages half of them. For each that the tutor accepts, gcc has to
   compile it and confirm every answer and every part's row in the drawing.
-- Which questions are asked about a file's record.
+- Which offsets are asked for in a file's record.
 - That the printed C and questions are the exercise that's marked. Tests read them back.
 - The drawing. Tests read back its numbers, padding, ruler and bytes, and compare them with a plain
   model of the layout and with the bytes that were marked. They do so for records such as a file may
