@@ -134,50 +134,53 @@ what's refused:
 - A type with over 64 stars, `const`s and lengths, or braces or parentheses nested over 200 deep.
 
 ## What's proved
-These hold for every record, answer and line, provided that the tutor doesn't crash or hang.
+These hold for every record and every answer, provided that the tutor doesn't crash or hang. They're
+about what the tutor works out and decides. Reading your C file, getting the lines that you type, and
+printing are only tested. So if a file is misread, its answers can be wrong.
 
 **The correct answers**
 - Each offset and size that a student is marked against is what the System V ABI requires, at any
   depth of nesting. Every part is aligned and inside `v`, and only a union makes two parts overlap.
-- Each byte that a student is marked against is zero, or else is that of the last assignment to
-  cover it, with the least significant byte first.
+- Each byte that a student is marked against comes from the last assignment that covers it, with the
+  least significant byte first. A byte that no assignment covers is zero.
 - A question's name for a part, such as `b[1].c`, leads to the part that it's marked by. Each
   assigned value fits its member. That no two members share a name is only tested.
-- These proofs stop at src/abi.stet and src/posing.stet, which are our reading of the ABI and of C.
-  That a compiler agrees is only tested. With `--from`, they begin once the file has been read.
+- These proofs go by our reading of the ABI and of C, in src/abi.stet and src/posing.stet. That a
+  compiler agrees is only tested.
 
 **Reading and marking**
 - A line is read as an answer exactly when it spells that answer, by the rules in src/spelling.stet.
   Such a line is never asked again or taken for a command.
-- Every correct answer, typed as the tutor shows it, is read as that answer. This leaves out empty
-  records, which the generator is proved never to make. That a file's are refused is only tested.
+- Every correct answer, typed as the tutor shows it, is read as that answer, provided that the record
+  isn't empty. A made-up record never is. That a file's empty record is refused is only tested.
 - Every finished exercise is marked on the answers that were read. Its feedback begins with
   "Correct." if they're all correct, and otherwise with "Not quite."
-- These proofs begin once a line has come from the input, and stop before the feedback is written.
 
 **Diagnosis**
+
+An explanation is one misunderstanding, or a pair of them, from the tutor's list.
 - An explanation is offered only if it reproduces every answer, in each exercise that it's said to
-  cover. Answers are called unexplained only if no explanation on the tutor's list reproduces them.
-- Every explanation on that list that fits those exercises is offered, except that pairs are left
-  out if a single misunderstanding fits.
-- Each explanation that an exercise is chosen for reproduces the student's latest marked answers,
-  which were wrong. Each gives wrong answers to the new exercise, and no two give the same ones.
-- These proofs are about the mistaken rules as the code has them, and not about their names.
+  cover. Answers are called unexplained only if no explanation reproduces them.
+- Every explanation that fits those exercises is offered, except that pairs are left out if a single
+  misunderstanding fits.
+- Each explanation that a follow-up is chosen for reproduces the student's latest marked answers,
+  which were wrong. Each gives wrong answers to the follow-up, and no two give the same ones.
+- These proofs go by how the code works out each misunderstanding. That this is what its name says is
+  only tested.
 
 **A file's records**
 - An exercise on one has six questions at most, and the last is the size of `v`.
-- After a skip comes the first record that hasn't been set, and no explanation is listed above it.
-- The search for a follow-up takes the first record on which every explanation gives wrong answers
-  to the questions that are asked, and no two give the same ones. It finds nothing only if there's
-  no such record.
-- Taking the next record, or a follow-up, removes just that record from those still to be set. Which
-  of the two comes after a marked exercise, and when the lesson ends, are only tested.
+- After a skip comes the first record that's still waiting, and not as a follow-up.
+- A follow-up from the file is the first waiting record whose questions tell all the remaining
+  explanations apart, from each other and from the correct answers. If there is one, it's found.
+- Taking a record removes just that one from those that are waiting.
+- How a lesson puts these steps together is only tested: that every record is set once, whether a
+  follow-up or the next record comes after a marked exercise, and when the lesson ends.
 
 **The closing review**
-- An explanation's count is exactly the number of exercises after which it was the only one left,
-  less those that a later diagnosis covers without listing it, alone or in a pair. It has an entry
-  exactly when that count isn't zero.
-- This proof goes from the tutor's verdicts to the counts, and stops before they're written.
+- An exercise counts toward an explanation if that was the only one left after it. It stops counting
+  if a later diagnosis covers that exercise and doesn't list the explanation, alone or in a pair.
+- The review has exactly those counts, and no explanation whose count is zero.
 
 ## What's only tested
 - That a compiler agrees. On any machine, the tutor has to give gcc's recorded answers to the 32
