@@ -561,6 +561,42 @@ test "a refused file gets just its first fault, on standard error" with scenario
   })
 }
 
+fn expect_refused(file: Str, line_and_reason: Str) {
+  with_tool(() => {
+    write_file("lab.h", file)
+    expect run_command("--seed 1 --from lab.h")
+      == CommandResult { exit_code: 2, stderr: "lab.h:{line_and_reason}\n" }
+  })
+}
+
+test "a record that a header's macro may pack is refused" with scenarios {
+  expect_refused(
+    """
+      #include <stdint.h>
+      #include <sys/epoll.h>
+      struct s \{
+          uint32_t events;
+          uint64_t data;
+      } __EPOLL_PACKED;
+
+      """,
+    "6: __EPOLL_PACKED may be a macro that changes the layout",
+  )
+}
+
+test "a nested record that may be packed is refused, even with no #include" with scenarios {
+  expect_refused(
+    """
+      struct frame \{
+          char kind;
+          struct __packed \{ char tag; int value; } body;
+      };
+
+      """,
+    "3: __packed may be a macro that changes the layout",
+  )
+}
+
 test "a file that's missing or has no records is refused" with scenarios {
   with_tool(() => {
     expect run_command("--from lab.h")
