@@ -116,6 +116,20 @@ def confirm(source, pages):
     assert not errors, source + errors
 
 
+def run_tutor(source):
+    """Skips every exercise, so that the output has all the answers."""
+    pathlib.Path("lab.h").write_bytes(source.encode())
+    command = [os.environ["PROGRAM"], "--seed", "1", "--from", "lab.h"]
+    return subprocess.run(command, input="skip\n" * 9, capture_output=True, text=True)
+
+
+def confirm_unless_refused(source):
+    tutor = run_tutor(source)
+    if tutor.returncode != 2:
+        assert tutor.returncode == 0, (source, tutor)
+        confirm(source + "\n#include <stddef.h>", tutor.stdout.split("== Exercise")[1:])
+
+
 def try_file(seed):
     """Returns whether the tutor accepted the file."""
     rng = random.Random(seed)
@@ -126,9 +140,7 @@ def try_file(seed):
         at = rng.randrange(len(words))
         words[at:at + rng.randint(0, 1)] = rng.choices(DAMAGE, k=rng.randint(0, 1))
     source = HEADERS + "#define N 3\n" + "".join(word + rng.choice(GAPS) for word in words)
-    pathlib.Path("lab.h").write_bytes(source.encode())
-    command = [os.environ["PROGRAM"], "--from", "lab.h"]
-    tutor = subprocess.run(command, input="skip\n" * 9, capture_output=True, text=True)
+    tutor = run_tutor(source)
     if tutor.returncode != 0:
         assert tutor.returncode == 2 and not tutor.stdout, (source, tutor)
         assert re.fullmatch(r"lab\.h:(\d+:)? .*\n", tutor.stderr), (source, tutor)
@@ -138,6 +150,14 @@ def try_file(seed):
     assert is_damaged or [re.search(r"\((.*)\)", page)[1] for page in pages] == author.headings, source
     confirm(source, pages)
     return True
+
+
+def try_packing_macro(seed):
+    """Wherever a header's macro for an attribute is put, it can't change a layout unnoticed."""
+    words = Author(random.Random(seed)).declaration()
+    for at in range(len(words)):
+        packed = " ".join(words[:at] + ["__EPOLL_PACKED"] + words[at:])
+        confirm_unless_refused(f"{HEADERS}#include <sys/epoll.h>\n#define N 3\n{packed}")
 
 
 def check_familiar_headers():
@@ -159,4 +179,6 @@ if not shutil.which("gcc") or (sys.platform, platform.machine()) != ("linux", "x
 count = int(sys.argv[1]) if len(sys.argv) > 1 else 600
 accepted = [seed for seed in range(count) if try_file(seed)]
 assert sum(seed % 2 == 0 for seed in accepted) > 0.45 * count and any(seed % 2 for seed in accepted)
+for seed in range(count // 20):
+    try_packing_macro(seed)
 check_familiar_headers()
