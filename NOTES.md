@@ -7,7 +7,7 @@
 
 ## Rules that must always hold
 1. If my answer is correct, it's accepted. If it isn't, I'm not told that it is.
-2. What the tutor calls correct is what the compiler really does.
+2. What the tutor calls correct is what the compiler really does with the record that it prints.
 3. I'm only told that I have a misunderstanding if working the exercise by the words that are
    printed for it gives exactly what I answered.
 4. An exercise that's meant to tell misunderstandings apart really has different answers under them.
@@ -18,8 +18,8 @@
    exercise ruled out, and it loses no other entry.
 8. If I start the tutor with the options in its greeting, and type the same lines, I get the same
    lesson.
-9. If the tutor accepts my file, what it calls correct is what the compiler does with that file. It
-   refuses rather than guesses.
+9. If the tutor accepts my file, what it calls correct is what the compiler does with that file,
+   apart from the limits that README.md gives. It refuses rather than guesses.
 10. Rules 3 and 4 hold on my own records too.
 11. Whatever the drawing leaves out, what it shows is the layout that I was marked against.
 12. However long my record is, I'm asked six questions on it at most, and the last is its size.
@@ -101,4 +101,5 @@
 - A prototype, and the parameters of a pointer to a function, may have types that the tutor doesn't
   know. Two prototypes of one function aren't compared.
 - A variable may be `static` or `extern`. Unless it's `extern`, its record has to be defined above it.
-- A word that gcc has taken, such as `asm`, `linux` or `__int128`, can't be a name.
+- A word that gcc has taken, such as `asm`, `linux` or `__int128`, can't be a name. Beside a record's
+  brace it's refused for that reason, and not as a possible macro.

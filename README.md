@@ -121,7 +121,7 @@ printed and drawn.
   names, and arrays of these. They may be `const`, or several to a declaration.
 - Array lengths that are a positive number, or a name from `#define NAME number`.
 - Comments, `#include <...>`, an include guard, `#pragma once` and function prototypes, which are all
-  passed over. No header is read, so the tutor assumes that the file's names aren't a header's macros.
+  passed over.
 
 **Anything else is refused.** The tutor prints the first such place, as in `lab.h:6: bit-fields aren't
 supported`, and exits with 2. It also exits with 2 if the file can't be read or has no records. Among
@@ -131,7 +131,13 @@ what's refused:
 - Unknown types, even behind a pointer as in `FILE *log`, and names that C forbids repeating.
 - A record of over 65,536 bytes, or over 100 members when it's written out, or with no members.
 - A length whose `#define` is above an `#include` that may redefine it, as <limits.h> does `NAME_MAX`.
+- A name that begins with two underscores, directly before a record's `{` or directly after its `}`.
+  It may be a macro that changes the layout, as `__EPOLL_PACKED` is.
 - A type with over 64 stars, `const`s and lengths, or braces or parentheses nested over 200 deep.
+
+**Other macros from headers still go unnoticed, and can make the marks wrong.** No header is read, so
+the tutor takes them for the file's own names. Below <netdb.h>, the member `char *h_addr;` takes no
+room at all, but the tutor gives it 8 bytes. In `} PACKED;` it sees only a variable.
 
 ## What's proved
 These hold for every record and every answer, provided that the tutor doesn't crash or hang. They're

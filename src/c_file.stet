@@ -151,7 +151,7 @@ fn Reader.record(edit self, kind: Kind) -> Specifiers {
 
   keyword = @peek()
   @at += 1
-  name: Token? = if @peek().text == "\{" { none } else { @name() }
+  name: Token? = if @peek().text == "\{" { none } else { @tag() }
   id = @scope.record_for(kind, name)
   tag = name.map(token => "{kind.name} {token.text}")
   base = Type { base: :record(id) }
@@ -163,10 +163,27 @@ fn Reader.record(edit self, kind: Kind) -> Specifiers {
   var members = List<Member>()
   while not @eat("}") { @add_members(kind, keyword, edit members) }
   if members.is_empty() { fail keyword.refusal("this {kind.name} has no members") }
+  @rule_out_macro(@peek())
 
   record = CType.record(kind, members)
   @scope.end_definition(id, record)
   Specifiers { base, tag, defined: record }
+}
+
+// A macro before the `{` may stand in place of the tag, or after it.
+fn Reader.tag(edit self) -> Token {
+  tag = @name()
+  if @peek().text == "\{" { @rule_out_macro(tag) }
+  if @peek().kind is :word and @tokens[@at + 1].text == "\{" { @rule_out_macro(@peek()) }
+  tag
+}
+
+// Beside a record's braces, a header's macro for an attribute would pass for a tag or a variable.
+fn Reader.rule_out_macro(self, beside_brace: Token) {
+  name = beside_brace.text
+  if beside_brace.kind is :word and name.starts_with("__") and @scope.can_be_name(name) {
+    fail beside_brace.refusal("{name} may be a macro that changes the layout")
+  }
 }
 
 // Reads one declaration in the record that begins at `keyword`.

@@ -49,6 +49,31 @@ test "what the tutor doesn't lay out is refused" {
   expect read("struct s \{ int a };") == "1: expected ';', not '}'"
 }
 
+test "a name with two underscores is refused at its own line, beside any record's brace" {
+  kind = each("struct", "union")
+  record = each(
+    "{kind}\n__p\n\{ int a; } x",
+    "{kind} t\n__p /* packed */\n\{ int a; } x",
+    "{kind} t \{ int a; }\n__p\n",
+    "{kind} \{ int a; } // packed\n__p\nx",
+    "{kind} \{ int a; }\n__p(8) x",
+  )
+
+  file = each("{record};", "typedef {record};", "struct s \{ union \{ {record}; } u; };")
+  expect read(file) == "2: __p may be a macro that changes the layout"
+}
+
+test "other names with underscores are accepted, and gcc's own words keep their reasons" {
+  expect shown("struct _t \{ int __a; } _b, __c; struct __t *d; union \{ int i; } *__e;")
+    == "struct \{ int __a; } _b; struct \{ int __a; } __c; void *d; void *__e;"
+  expect read("struct s \{ int a; } __attribute__((packed));") == "1: attributes aren't supported"
+  expect read("struct __extension__ \{ int a; };") == "1: __extension__ isn't supported here"
+  expect read("struct s \{ int a; } __int128;") == "1: __int128 isn't supported here"
+  expect read("enum __e \{ red };") == "1: enums aren't supported"
+  expect read("#ifndef __A\n#define __A\nstruct s \{ int a; } __A;\n#endif")
+    == "3: __A is the include guard's name"
+}
+
 test "an array's length is one positive number" {
   expect shown("char a[N][010];", "#define N 0x10\n") == "char a[16][8];"
   for length in ["", "0", "-1", "2 * 3", "(2)", "1.5", "M", "09", "sizeof(int)"] {

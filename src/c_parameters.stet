@@ -30,7 +30,9 @@ fn Reader.parameters(edit self) -> Text {
 fn Reader.skip_parameter_type(edit self) {
   @skip_qualifiers()
   if @peek().kind is not :word { fail @unexpected("a parameter") }
-  if @eat("struct") or @eat("union") or @eat("enum") {
+  if @eat("struct") or @eat("union") {
+    _ = @tag()
+  } else if @eat("enum") {
     _ = @name()
   } else if not @eat("void") and not @eat("bool") and not @is_at_scalar_word() {
     _ = @name()
