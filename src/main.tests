@@ -597,6 +597,24 @@ test "a nested record that may be packed is refused, even with no #include" with
   )
 }
 
+test "a length is refused if a macro above it lets a familiar header replace it" with scenarios {
+  (feature, length, header) = each(
+    ("_GNU_SOURCE 1", "SIZE_WIDTH", "<stdint.h>"),
+    ("_XOPEN_SOURCE 500", "L_cuserid", "<stdio.h>"),
+  )
+
+  expect_refused(
+    """
+      #define {feature}
+      #define {length} 10
+      #include {header}
+      struct s \{ char size[{length}]; uint32_t mode; };
+
+      """,
+    "4: {header} may redefine {length}, so put its #define below the #include",
+  )
+}
+
 test "a file that's missing or has no records is refused" with scenarios {
   with_tool(() => {
     expect run_command("--from lab.h")
