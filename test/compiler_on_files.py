@@ -160,15 +160,38 @@ def try_packing_macro(seed):
         confirm_unless_refused(f"{HEADERS}#include <sys/epoll.h>\n#define N 3\n{packed}")
 
 
+def macros_in(source, option, pattern):
+    listing = subprocess.run(["gcc", option, "-E", "-"], input=source, capture_output=True, text=True)
+    return set(re.findall(pattern, listing.stdout, re.M))
+
+
+def defined_by(source):
+    return macros_in(source, "-dM", r"^#define ([A-Za-z]\w*) ")
+
+
+def expect_doubted(names, above, includes):
+    for name in sorted(names):
+        source = f"{above}#define {name} 7\n{includes}struct s {{ char a[{name}]; }};"
+        assert run_tutor(source).returncode == 2, source
+
+
 def check_familiar_headers():
     """No macro of a header that the tutor claims to know may replace the file's own unnoticed."""
-    for header in "assert ctype inttypes stdarg stdbool stddef stdint stdio stdlib string".split():
-        include = f"#include <{header}.h>\n"
-        macros = subprocess.check_output(["gcc", "-dM", "-E", "-"], input=include, text=True)
-        for name in re.findall(r"^#define ([A-Za-z]\w*) ", macros, re.M):
-            pathlib.Path("lab.h").write_text(f"#define {name} 7\n{include}struct s {{ char a[{name}]; }};")
-            tutor = subprocess.run([os.environ["PROGRAM"], "--from", "lab.h"], input=b"", capture_output=True)
-            assert tutor.returncode == 2, (header, name)
+    includes = [f"#include <{header}.h>\n" for header in
+                "assert ctype inttypes stdarg stdbool stddef stdint stdio stdlib string".split()]
+    for include in includes:
+        expect_doubted(defined_by(include), "", include)
+
+    # The headers may define more if the file defines a macro that they test, which -dU lists.
+    everything = "".join(includes)
+    seen = defined_by(everything)
+    for switch in sorted(macros_in(everything, "-dU", r"^#undef (\w+)")):
+        for value in (1, 500, 200809):
+            above = f"#define {switch} {value}\n"
+            more = defined_by(above + everything) - seen - {switch}
+            expect_doubted(more, above, everything)
+            seen |= more
+    assert "SIZE_WIDTH" in seen
 
 
 if not shutil.which("gcc") or (sys.platform, platform.machine()) != ("linux", "x86_64"):
