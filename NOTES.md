@@ -96,6 +96,7 @@
 - A number is a whole one, read as C reads it, so `010` is 8 there. Any other `#define` is refused.
 - A length is refused if its `#define` is above an `#include`, unless the header is one of the ten in
   src/c_names.stet and has no such macro.
+- Once the file has defined a macro that begins with `_`, no later header counts as one of those ten.
 - An include guard comes before all else that the file defines. If its `#define` has a number, its
   `#endif` has to end the file. An `#include` can't be inside a declaration.
 - A prototype, and the parameters of a pointer to a function, may have types that the tutor doesn't

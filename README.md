@@ -131,6 +131,8 @@ what's refused:
 - Unknown types, even behind a pointer as in `FILE *log`, and names that C forbids repeating.
 - A record of over 65,536 bytes, or over 100 members when it's written out, or with no members.
 - A length whose `#define` is above an `#include` that may redefine it, as <limits.h> does `NAME_MAX`.
+  Any header may, once the file has defined a macro that begins with `_`, even its include guard. A
+  length that's defined below every header is fine.
 - A name that begins with two underscores, directly before a record's `{` or directly after its `}`.
   It may be a macro that changes the layout, as `__EPOLL_PACKED` is.
 - A type with over 64 stars, `const`s and lengths, or braces or parentheses nested over 200 deep.

@@ -65,8 +65,10 @@ fn Preprocessor.obey(edit self, tokens: [Token], later: [List<Token>]) {
   match tokens[1..].map(token => token.text[..]) {
     ["pragma", "once"] => {}
     ["include", header] if tokens[2].kind is :header => {
+      // A macro such as _GNU_SOURCE makes even a familiar header define more than the tutor knows.
+      may_define_more = @macros.any((name, _) => name.starts_with("_"))
       for name, edit macro in @macros {
-        if c_names.may_define(header, name) { macro.doubted_by = header }
+        if may_define_more or c_names.may_define(header, name) { macro.doubted_by = header }
       }
 
       @output.push(tokens[2])

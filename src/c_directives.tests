@@ -59,3 +59,17 @@ test "a macro isn't trusted after a header that may redefine it" {
   expect expanded("#define NAME_MAX 20\n#include <stdio.h>\nNAME_MAX") == "<stdio.h> 20"
   expect expanded("#include <limits.h>\n#define NAME_MAX 20\nNAME_MAX") == "<limits.h> 20"
 }
+
+test "no header is familiar below a macro that begins with an underscore" {
+  doubt = "<stdio.h> may redefine N, so put its #define below the #include"
+  expect expanded("#define N 3\n#define _A 1\n#include <stdio.h>\nN") == "4: {doubt}"
+  expect expanded("#ifndef _A_H\n#define _A_H\n#define N 3\n#include <stdio.h>\nN\n#endif")
+    == "5: {doubt}"
+  expect expanded("#define _A 1\n#include <ctype.h>\n#define N 3\n#include <stdio.h>\nN")
+    == "5: {doubt}"
+
+  expect expanded("#define _A 1\n#include <stdio.h>\n#define N 3\nN") == "<stdio.h> 3"
+  expect expanded("#define N 3\n#include <stdio.h>\n#define _A 1\nN") == "<stdio.h> 3"
+  expect expanded("#define A_ 1\n#define N 3\n#include <stdio.h>\nN") == "<stdio.h> 3"
+  expect expanded("#define _A 1\n#define N 3\nN\n#include <stdio.h>") == "3 <stdio.h>"
+}

@@ -39,6 +39,7 @@ const familiar_macros = word_set("""
   """)
 
 // A header silently replaces a macro that the file defined above it, as <limits.h> does NAME_MAX.
+// The answer only holds while none of the file's macros begins with `_`.
 pub fn may_define(header: Str, name: Str) -> Bool {
   is_limit =
     name.trim_prefix("U").starts_with("INT") and name.cut_last('_').1 is some("MAX" | "MIN")
