@@ -653,13 +653,13 @@ test "the greeting's options repeat a lesson on a file, whatever its name" with 
   })
 }
 
-// C files, and lessons on them. Each lesson has its options on the first line, after "$ ".
+// Lessons, and their C files. Each lesson has its options on the first line, after "$ ".
 const lessons = embed "lessons/"
 
-test "lessons on files are printed exactly as the owner wrote them" with scenarios {
+test "lessons are printed exactly as the owner wrote them" with scenarios {
   (_, transcript) = each(lessons.filter(((name, _)) => name.ends_with(".txt")))
   (command, some(screen)) = transcript.utf8_lossy().cut('\n') else panic("expected a lesson")
-  typed = screen.lines().filter_map(line => line.cut_text("v? ").1)
+  typed = screen.lines().filter_map(line => line.cut_text("? ").1)
   with_tool(() => {
     for (name, contents) in lessons { write_file(name, contents) }
     expect run_command(command.trim_prefix("$ "), input: "{typed.join("\n")}\n")
