@@ -7,7 +7,7 @@ import ./exercise { Answer, Exercise, Store }
 import ./layout { Span }
 
 // What a student takes a name about alignment to apply to, where its words don't say.
-pub type Reading = members | records_too
+pub type Reading = members | records_too | elements_too
 
 type Student { lines: List<Text>, reading: Reading = :members }
 
@@ -46,7 +46,7 @@ fn Student.size(self, c_type: CType) -> Int {
     :scalar(:int | :float) => 4
     :scalar(:long | :pointer) if @is_told("giving longs and pointers 4 bytes") => 4
     :scalar(_) => 8
-    :array(element, length) => @size(element) * length
+    :array(element, length) => @stride(element) * (length - 1) + @size(element)
     :record(kind, members) => {
       var end = 0
       for at, start in @starts(kind, members) { end = max(end, start + @size(members[at].c_type)) }
@@ -98,6 +98,24 @@ fn Student.aligns_records_by_size(self) -> Bool {
   @reading is :records_too
     and @is_told("aligning by whole size (3 or 4 bytes to 4, any larger to 8)")
     and not @is_told("(this aligns members; a record's size rounds to its most aligned member)")
+}
+
+// Returns how far apart an array's elements are.
+fn Student.stride(self, element: CType) -> Int {
+  size = @size(element)
+  if @reading is not :elements_too
+      or innermost_element(element) is not :record(_, _)
+      or @is_told("(array elements are back to back, so only the first has to be aligned)") {
+    return size
+  }
+
+  if @is_told("aligning by whole size (3 or 4 bytes to 4, any larger to 8)")
+      and not @is_told("(this aligns members; a record's size rounds to its most aligned member)") {
+    return size.round_up(by_whole_size(size))
+  }
+
+  is_aligning = @lines.any(line => line.starts_with("aligning "))
+  if is_aligning { size.round_up(@alignment(element)) } else { size }
 }
 
 // Returns the offset of each member in its record.
@@ -156,7 +174,7 @@ fn Student.offset(self, record: CType, route: [Size], purpose: Purpose) -> Int {
     match record.follow(route[..depth]) {
       :scalar(_) => panic("a route can't enter a scalar")
       :array(element, length) => {
-        offset += @size(element) * if from_end { length - 1 - step } else { step }
+        offset += @stride(element) * if from_end { length - 1 - step } else { step }
       }
       :record(kind, members) => {
         if from_inner { offset = 0 }

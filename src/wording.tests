@@ -1,10 +1,12 @@
 import random
 import ./advice_reader { untrue_sentences }
 import ./c_file
+import ./c_types { CType, Definition }
 import ./drawn_records { drawn_definitions }
 import ./generator { Style }
 import ./literal_student { Reading, work_by_the_words }
 import ./rules { explanations }
+import ./samples { char, int, struct_of }
 import ./screen_reader { part_named, read_exercise }
 import ./syllabus { exercise_on }
 import ./tutor { Tutor }
@@ -52,6 +54,14 @@ test "on a file's record too, a name's words give its answers and all advice is 
   exercise = exercise_on(drawn_definitions(seed, 1)[0])
   expect_names_to_fit(exercise)
   expect Mistake.all.flat_map(mistake => untrue_sentences(advice(mistake), exercise)) == []
+}
+
+test "a name's words give its answers in an array of records that need trailing padding" (
+  seed: Int,
+) {
+  element = struct_of([int(), drawn_definitions(seed, 1)[0].record, char()])
+  record = struct_of([char(), CType.array(element, 3), char()])
+  expect_names_to_fit(exercise_on(Definition { name: "r", record }))
 }
 
 test "in a lesson on a file, the listed words fit the answers and really are told apart" (
