@@ -9,7 +9,7 @@
 1. If my answer is correct, it's accepted. If it isn't, I'm not told that it is.
 2. What the tutor calls correct is what the compiler really does with the record that it prints.
 3. I'm only told that I have a misunderstanding if working the exercise by the words that are
-   printed for it gives exactly what I answered.
+   printed for it gives exactly what I answered, in arrays of records too.
 4. An exercise that's meant to tell misunderstandings apart really has different answers under them.
 5. The drawing shows the same layout that I was marked against, and none of its rows disagrees with
    the bytes that I was marked against.
@@ -32,6 +32,9 @@
   trailing padding or with rounding every record's size up to 8.
 - Two misunderstandings are named as a pair only if no single one reproduces the answers to all the
   exercises that it's said to cover. Where their names leave open how they combine, a line says.
+- Forgetting trailing padding leaves an array's elements back to back, so only the first has to be
+  aligned. A line below "together with" says so wherever it's paired with aligning to 8, like the most
+  aligned member, by whole size or like the first member.
 - In a question about bytes, `v` starts as zeros, and each line changes only the bytes of what it
   assigns. So padding in one member of a union can hold bytes that were assigned to another.
 - In a drawing that shows bytes, padding is in hex where another member of a union uses the byte,

@@ -144,14 +144,19 @@ fn name_in(rules: Rules, mistake: Mistake) -> Text {
   }
 }
 
+const back_to_back = "(array elements are back to back, so only the first has to be aligned)"
+
 // Says how two mistakes are applied together, where their titles leave more than one way.
 table how_combined(first: Mistake, second: Mistake) -> Str? {
-  :no_padding                     | :reordered => "(in sorting, every record's alignment counts as 1)"
-  :word_slots or :aligned_to_four | :reordered => "(in sorting, scalars and their arrays keep their real alignment)"
-  :widest_for_all                 | :reordered => "(in sorting, every member keeps its real alignment)"
-  :aligned_to_size                | :reordered => "(an array sorts as its element, a record by its largest member's alignment)"
-  :aligned_as_first               | :reordered => "(the first member is the one that's declared first)"
-  _                               | _          => none
+  :no_padding                     | :reordered           => "(in sorting, every record's alignment counts as 1)"
+  :word_slots or :aligned_to_four | :reordered           => "(in sorting, scalars and their arrays keep their real alignment)"
+  :widest_for_all                 | :reordered           => "(in sorting, every member keeps its real alignment)"
+  :aligned_to_size                | :reordered           => "(an array sorts as its element, a record by its largest member's alignment)"
+  :aligned_as_first               | :reordered           => "(the first member is the one that's declared first)"
+  :word_slots or :widest_for_all  | :no_trailing_padding => back_to_back
+  :aligned_to_size                | :no_trailing_padding => back_to_back
+  :aligned_as_first               | :no_trailing_padding => back_to_back
+  _                               | _                    => none
 }
 
 table advice(mistake: Mistake) -> Str {

@@ -64,6 +64,12 @@ test "a name's words give its answers in an array of records that need trailing 
   expect_names_to_fit(exercise_on(Definition { name: "r", record }))
 }
 
+test "just four pairs have the line about array elements, above a follow-up too" {
+  listed = purpose(explanations)
+  expect listed.count("\n    together with forgetting trailing padding\n    {back_to_back}\n") == 4
+  expect listed.count(back_to_back) == 4
+}
+
 test "in a lesson on a file, the listed words fit the answers and really are told apart" (
   seed: Int,
   choice: u16,
