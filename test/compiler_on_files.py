@@ -27,6 +27,21 @@ DAMAGE = [
     "__attribute__((packed))", "\n#pragma pack(2)\n", "\n#define N 4\n", "\n#define m1 2\n",
 ]
 
+# What a prototype may be made of, though the tutor lays out little of it.
+PROTOTYPE_HEADERS = "#include <complex.h>\n#include <stdio.h>\n#include <stdnoreturn.h>\n"
+ANY_TYPES = [
+    "void", "int", "bool", "FILE", "struct s", "long double", "__int128", "unsigned __int128",
+    "__int128 signed", "__signed__ char", "double complex", "complex float", "long double _Complex",
+    "__complex__ int", "_Float32", "_Float64x", "_Float128", "_Decimal64", "_Atomic(long *)",
+]
+QUALIFIERS = [""] * 6 + ["const", "volatile", "_Atomic", "__const", "__const__", "__volatile__"]
+RESTRICTS = ["restrict", "__restrict", "__restrict__"]
+FUNCTION_WORDS = [""] * 3 + ["extern", "static inline", "__inline__ static", "_Noreturn", "noreturn"]
+ANY_LENGTHS = [
+    "", "*", "static 4", "__restrict__ n", "1 << 4", "(n + 7) >> 3 & ~1", "n % 2 ^ 1 | !n",
+    "n <= 0 || n != 3 ? 1 : n", "sizeof(int[2][3])", "p->a + p[1].b", "(n, 2)",
+]
+
 
 class Author:
     """Writes a file that the tutor has to accept, as a list of words."""
@@ -160,6 +175,30 @@ def try_packing_macro(seed):
         confirm_unless_refused(f"{HEADERS}#include <sys/epoll.h>\n#define N 3\n{packed}")
 
 
+def any_declaration(rng, name):
+    words = [rng.choice(QUALIFIERS), rng.choice(ANY_TYPES)]
+    rng.shuffle(words)
+    for _ in range(rng.randint("void" in words, 2)):
+        words += ["*", rng.choice(QUALIFIERS + RESTRICTS)]
+    return " ".join(words + [name])
+
+
+def try_prototype(seed):
+    """A prototype that gcc takes changes nothing, and its types can't slip into a record unchecked."""
+    rng = random.Random(seed)
+    parameters = [any_declaration(rng, rng.choice([
+        name, f"{name}[{rng.choice(ANY_LENGTHS)}]", f"*(*{name})({any_declaration(rng, '')})",
+    ])) for name in "xy"]
+    function = any_declaration(rng, f"f(int n, struct s *p, {', '.join(parameters)})")
+    above = HEADERS + PROTOTYPE_HEADERS + "struct s { char a; int b; };\n"
+    source = f"{above}{rng.choice(FUNCTION_WORDS)} {function};\n"
+    assert not compile_errors(source), source
+    tutor = run_tutor(source)
+    assert tutor.returncode == 0 and tutor.stdout == run_tutor(above).stdout, source + tutor.stderr
+    for member in parameters:
+        confirm_unless_refused(f"{source}struct t {{ char a; {member}; }} {rng.choice(['', '*g(void)'])};")
+
+
 def macros_in(source, option, pattern):
     listing = subprocess.run(["gcc", option, "-E", "-"], input=source, capture_output=True, text=True)
     return set(re.findall(pattern, listing.stdout, re.M))
@@ -204,4 +243,6 @@ accepted = [seed for seed in range(count) if try_file(seed)]
 assert sum(seed % 2 == 0 for seed in accepted) > 0.45 * count and any(seed % 2 for seed in accepted)
 for seed in range(count // 20):
     try_packing_macro(seed)
+for seed in range(count // 4):
+    try_prototype(seed)
 check_familiar_headers()
