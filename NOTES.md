@@ -107,3 +107,4 @@
 - A variable may be `static` or `extern`. Unless it's `extern`, its record has to be defined above it.
 - A word that gcc has taken, such as `asm`, `linux` or `__int128`, can't be a name. Beside a record's
   brace it's refused for that reason, and not as a possible macro.
+- `bool`, `true`, `false`, `complex` and `noreturn` can't be names below their headers.

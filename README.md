@@ -135,7 +135,18 @@ what's refused:
   length that's defined below every header is fine.
 - A name that begins with two underscores, directly before a record's `{` or directly after its `}`.
   It may be a macro that changes the layout, as `__EPOLL_PACKED` is.
-- A type with over 64 stars, `const`s and lengths, or braces or parentheses nested over 200 deep.
+- A type with over 64 stars, `const`s and lengths, or brackets of any kind nested over 200 deep.
+
+**A prototype may have more than a member:** unknown types, enums, `long double`, `__int128`, complex
+types, `_Atomic`, `volatile`, `restrict` and `noreturn`, and a parameter's length such as `1 << 4`. It
+isn't fully checked, so one that gcc rejects may be passed over too. It still can't have:
+- An attribute, an `asm` label, `typeof`, `__extension__` or a body.
+- A header's macro beside a type or after the parameters, as in `API int f(void) __THROW;`. `complex`
+  is only known below <complex.h> or <tgmath.h>, and `noreturn` below <stdnoreturn.h>.
+- An enum's definition, or braces, quotes or digraphs such as `<:` among its parameters.
+- A type that's left out, as in `f(void);`, or a nameless array in parentheses, as in `int ([3])`.
+- A length whose `#define` a header may redefine, as above.
+- In its return type, an array or a record's definition that a member couldn't have.
 
 **Other macros from headers still go unnoticed, and can make the marks wrong.** No header is read, so
 the tutor takes them for the file's own names. Below <netdb.h>, the member `char *h_addr;` takes no
@@ -196,7 +207,9 @@ An explanation is one misunderstanding, or a pair of them, from the tutor's list
   and has gcc answer 120 of the built tutor's exercises and confirm their drawings.
 - Reading a file, and refusing one. Tests try each kind of declaration and refusal. Where there's gcc,
   a script draws 600 files and damages half of them. For each that the tutor accepts, gcc has to
-  compile it and confirm every answer and every part's row in the drawing.
+  compile it and confirm every answer and every part's row in the drawing. The script also puts a
+  packing macro at every place in 30 declarations, draws 150 prototypes that have to be passed over,
+  and tries the familiar headers under each macro that they test.
 - Which offsets are asked for in a file's record.
 - That the printed C and questions are the exercise that's marked. Tests read them back.
 - The drawing. Tests read back its numbers, padding, ruler and bytes, and compare them with a plain

@@ -1,6 +1,6 @@
 // Reads the records that a student's C file defines, and refuses whatever it would have to guess.
 import ./c_directives
-import ./c_names
+import ./c_names { Role }
 import ./c_scalars
 import ./c_scope { Layer, Scope, Storage, Type }
 import ./c_tokens { Refusal, Token }
@@ -89,6 +89,13 @@ fn Reader.unknown_type(edit self, take refusal: Refusal) -> Type {
   Type { base: :void }
 }
 
+// Returns the next word's role, if it's a keyword that only a prototype may have.
+fn Reader.role(self) -> Role? {
+  word = @tokens[@at].text
+  role = try c_names.role_in_prototype(word)
+  if @scope.can_be_name(word) { none } else { role }
+}
+
 fn Reader.specifiers(edit self) -> Specifiers {
   var found: Specifiers? = none, words = List<Token>(), is_constant = false
   var storage = Storage.plain
@@ -99,9 +106,13 @@ fn Reader.specifiers(edit self) -> Specifiers {
       is_constant = true
     } else if storage is :plain and storage_for(token.text) is some(given) {
       storage = given
-    } else if token.text is "inline" | "_Noreturn" | "volatile" {
-      @allow_in_prototype(@unexpected("a type"))
-    } else if c_scalars.is_scalar_word(token.text) and found is none {
+    } else if @is_at_atomic_type() and not has_type {
+      found = Specifiers { base: @unknown_type(@unexpected("a type")) }
+      @skip_parameter_type()
+      continue
+    } else if @role() is some(:qualifier | :function_specifier) {
+      @allow_in_prototype(@unexpected(if has_type { "a name" } else { "a type" }))
+    } else if @is_at_scalar_word() and found is none {
       words.push(token)
     } else if has_type {
       break  // Even a typedef's name is then the name that's being declared.
@@ -139,9 +150,14 @@ table storage_for(word: Str) -> Storage? {
 
 fn Reader.scalar_type(edit self, words: [Token]) -> Type {
   first = words.first() else fail @unexpected("a type")
-  spelling = words.map(word => word.text)
+  known = words.find_where(word => not c_scalars.is_scalar_word(word.text)) else words.size
+  spelling = words[..known].map(word => word.text)
   spelled = c_scalars.from_words(spelling)
     else return @unknown_type(first.refusal("the type {spelling.join(" ")} isn't supported"))
+  if words.get(known) is some(other) {
+    return @unknown_type(other.refusal("{other.text} isn't supported here"))
+  }
+
   Type { base: :scalar(spelled) }
 }
 
@@ -198,6 +214,7 @@ fn Reader.add_members(edit self, kind: Kind, keyword: Token, edit members: List<
   if @peek().text == ";" { fail start.refusal("a member needs a name") }
   loop {
     (name, declared) = @named_type(specifiers.base)
+    @rule_out_prototype()
     if members.any(earlier => earlier.name == name.text) {
       fail name.refusal("this {kind.name} already has a member {name.text}")
     }
@@ -249,7 +266,14 @@ fn Reader.declarator(edit self) -> Declarator {
   var pointers = List<Layer>()
   while @eat("*") {
     pointers.push(:pointer)
-    while @eat("const") { pointers.push(:constant) }
+    while @peek().text == "const" or @role() is some(:qualifier) {
+      if @eat("const") {
+        pointers.push(:constant)
+      } else {
+        @allow_in_prototype(@unexpected("a name"))
+        @at += 1
+      }
+    }
   }
 
   is_nested = @eat("(")
@@ -305,6 +329,7 @@ fn Reader.unexpected(self, expected: Str) -> Refusal {
     (_, "\{") if @at > 0 and @tokens[@at - 1].text == ")" => "a function's body isn't supported"
     (_, "enum") => "enums aren't supported"
     (_, "__attribute__" | "__attribute") => "attributes aren't supported"
+    (_, "noreturn") if expected == "a type" => "unknown type noreturn"
     (_, word) if not @scope.can_be_name(word) => "{word} isn't supported here"
     (_, text) => "expected {expected}, not '{text}'"
   })

@@ -221,6 +221,55 @@ test "a prototype is passed over, whatever types it has" {
   ) == "int a;"
 }
 
+const keyword_headers = "#include <complex.h>\n#include <stdnoreturn.h>\n"
+
+test "what only a prototype may have is refused in a member, a typedef and a variable" {
+  (written, reason) = each(
+    ("_Atomic int", "_Atomic isn't supported here"),
+    ("_Atomic(int)", "_Atomic isn't supported here"),
+    ("struct \{ char c[2]; } _Atomic", "_Atomic isn't supported here"),
+    ("char *const __restrict__", "__restrict__ isn't supported here"),
+    ("unsigned __int128", "__int128 isn't supported here"),
+    ("double complex", "complex isn't supported here"),
+    ("long double _Complex", "the type long double isn't supported"),
+    ("noreturn int", "unknown type noreturn"),
+    ("int noreturn", "noreturn isn't supported here"),
+  )
+
+  expect shown("int a;", "{keyword_headers}{written} f(void);") == "int a;"
+  for declaration in [
+    "struct s \{ {written} a; };",
+    "struct s \{ {written} a; } *f(void);",
+    "typedef {written} a;",
+    "{written} a;",
+    "{written} f(void), a;",
+  ] {
+    expect read(keyword_headers + declaration) == "3: {reason}"
+  }
+}
+
+test "complex and noreturn are names, unless their headers are included" {
+  expect shown("double complex; int noreturn;") == "double complex; int noreturn;"
+  expect shown("int noreturn;", keyword_headers) == "3: noreturn isn't supported here"
+  expect read("noreturn void die(void);") == "1: unknown type noreturn"
+  expect read("void fft(double complex *x);") == "1: expected ')', not '*'"
+}
+
+test "a parameter's length may be any expression, and a member's may not" {
+  length = each("1 << 4", "n > 0 ? n % 8 : ~n", "sizeof(int[2])", "MAX(p->a, q.b)")
+  expect shown("int a;", "void f(char b[{length}]);") == "int a;"
+  expect shown("char b[{length}];").starts_with("1: an array's length has to be")
+}
+
+test "a parameter's length can't hide a member, a record or a # line" {
+  expect read("void f(char b[3, int n);") == "1: expected ']', not ','"
+  expect shown("void (*f)(char b[(1); int c[2]);") == "1: expected ']', not ';'"
+  expect read("void f(char b[sizeof(struct \{ int a; })]);") == "1: expected ']', not '\{'"
+  expect read("void f(char b[1\n%:define int char\n]);") == "2: expected ']', not '%'"
+  expect read("void f(char b[1\n??=define int char\n]);") == "2: expected ']', not '?'"
+  expect shown("void (*f)(char b[1:>), (*g)(char c<:1]);") == "1: bit-fields aren't supported"
+}
+
 test "a pointer to a function is a pointer, and a function isn't a member" {
   expect shown("int (*a)(void), *(*b[2])(int c[3]); f *c;", "typedef void f(int);")
     == "void *a; void *b[2]; void *c;"

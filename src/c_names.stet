@@ -24,6 +24,22 @@ pub fn is_reserved(word: Str) -> Bool {
   keywords.has(word) or gcc_words.has(word.trim_suffix("__"))
 }
 
+// What a keyword does in a prototype. An `arithmetic` one spells a type, alone or with `long` and
+// the like.
+pub type Role = qualifier | function_specifier | arithmetic
+
+// Returns none unless a prototype may have the keyword and a member may not.
+pub fn role_in_prototype(keyword: Str) -> Role? {
+  match keyword.trim_suffix("__") {
+    "volatile" | "restrict" | "_Atomic" | "__const" | "__volatile" | "__restrict" => :qualifier
+    "inline" | "__inline" | "_Noreturn" | "noreturn" => :function_specifier
+    "__int128" | "__signed" | "_Complex" | "__complex" | "complex" => :arithmetic
+    "_Float16" | "_Float32" | "_Float32x" | "_Float64" | "_Float64x" | "_Float128" => :arithmetic
+    "_Decimal32" | "_Decimal64" | "_Decimal128" => :arithmetic
+    else => none
+  }
+}
+
 const familiar_headers = word_set("""
   <assert.h> <ctype.h> <inttypes.h> <stdarg.h> <stdbool.h> <stddef.h> <stdint.h> <stdio.h>
   <stdlib.h> <string.h>
@@ -58,6 +74,7 @@ pub fn words_taken_by(header: Str) -> List<Text> {
   match header {
     "<stdbool.h>" => ["bool", "true", "false"]
     "<complex.h>" | "<tgmath.h>" => ["complex"]
+    "<stdnoreturn.h>" => ["noreturn"]
     else => []
   }
 }

@@ -34,6 +34,8 @@ fn Reader.skip_parameter_type(edit self) {
     _ = @tag()
   } else if @eat("enum") {
     _ = @name()
+  } else if @eat("_Atomic") {
+    _ = @parameters()
   } else if not @eat("void") and not @eat("bool") and not @is_at_scalar_word() {
     _ = @name()
   } else {
@@ -47,11 +49,19 @@ fn Reader.skip_parameter_type(edit self) {
 }
 
 fn Reader.is_at_scalar_word(self) -> Bool {
-  @peek().kind is :word and c_scalars.is_scalar_word(@peek().text)
+  @peek().kind is :word and (c_scalars.is_scalar_word(@peek().text) or @role() is some(:arithmetic))
+}
+
+// `_Atomic(int)` is a whole type, where `_Atomic` alone is a qualifier.
+fn Reader.is_at_atomic_type(self) -> Bool {
+  @tokens[@at].text == "_Atomic" and @tokens[@at + 1].text == "("
 }
 
 fn Reader.skip_qualifiers(edit self) {
-  while @peek().text is "const" | "volatile" | "restrict" | "__restrict" | "register" { @at += 1 }
+  while @peek().text is "const" | "register" or @role() is some(:qualifier) {
+    if @is_at_atomic_type() { break }
+    @at += 1
+  }
 }
 
 // Reads a parameter's declarator, which needn't have a name.
@@ -75,11 +85,31 @@ fn Reader.parameter_name(edit self) -> Token? {
   name
 }
 
-// A parameter's array is really a pointer, so its length may be any arithmetic, or nothing.
+// A parameter's array is really a pointer, so its length may be any expression, or nothing.
 fn Reader.skip_parameter_length(edit self) {
-  while @peek().kind is :word | :number or @peek().text is "+" | "-" | "*" | "/" | "(" | ")" {
-    @at += 1
+  max_depth 200
+
+  var open_parentheses = 0
+  loop {
+    if @eat("[") {
+      @skip_parameter_length()
+    } else if @eat("(") {
+      open_parentheses += 1
+    } else if @eat(")") {
+      open_parentheses -= 1
+    } else if @peek().kind is :word | :number or @is_at_operator() {
+      @at += 1
+    } else if open_parentheses <= 0 or not @eat(",") {
+      break
+    }
   }
 
   @expect_symbol("]")
+}
+
+// Two of these symbols may be another way to write a bracket, a brace or `#`, as in `%:pragma`.
+fn Reader.is_at_operator(self) -> Bool {
+  @peek().kind is :symbol
+    and "+-*/%<>=!~&|^?:.".contains(@peek().text)
+    and "{@peek().text}{@tokens[@at + 1].text}" is not "<:" | ":>" | "<%" | "%>" | "%:" | "??"
 }

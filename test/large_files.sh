@@ -32,3 +32,5 @@ expect_too_deep '' 'struct {'
 expect_too_deep 'int ' '('
 expect_too_deep 'int ' '*'
 expect_too_deep 'int (*f)' '(int (*)'
+expect_too_deep 'int (*f)(int b' '[n'
+expect_too_deep 'int (*f)(' '_Atomic('
