@@ -615,6 +615,11 @@ test "a length is refused if a macro above it lets a familiar header replace it"
   )
 }
 
+test "a missing semicolon is called that" with scenarios {
+  expect_refused("struct s \{\n    char x\n    int y;\n};\n", "3: expected ';', not 'int'")
+  expect_refused("struct a \{ int x; }\nstruct b \{ int y; };\n", "2: expected ';', not 'struct'")
+}
+
 test "a file that's missing or has no records is refused" with scenarios {
   with_tool(() => {
     expect run_command("--from lab.h")
