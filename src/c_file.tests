@@ -301,3 +301,65 @@ test "what only looks like a prototype is refused" {
   expect read("int f(void)[2];") == "1: a function can't return an array or a function"
   expect read("typedef int f; int f(void);") == "1: f is already declared as something else"
 }
+
+// One for each keyword that can begin a member.
+const members_by_keyword: List<Text> = [
+  "char y",
+  "short y",
+  "int y",
+  "long y",
+  "signed y",
+  "unsigned y",
+  "float y",
+  "double y",
+  "_Bool y",
+  "bool y",
+  "void *y",
+  "struct b \{ int i; } y",
+  "union b *y",
+]
+
+// Expects a file to be accepted, and to be refused for just that if this `;` is left out.
+fn expect_semicolon_missed(before: Str, after: Str) {
+  headers = "#include <stdbool.h>\n{keyword_headers}"
+  _ = read_records("{headers}{before};\n{after}")
+  expect read("{headers}{before}\n{after}") == "5: expected ';', not '{after.cut(' ').0}'"
+}
+
+test "a semicolon that's missing between any two members is called that" {
+  member = each("char x", "int w, *x[2]", "int (*x)(void)", "union \{ int i; } x")
+  next = each(members_by_keyword + ["const int y"])
+  expect_semicolon_missed("struct s \{ {member}", "{next}; };")
+  expect_semicolon_missed("struct s \{ union \{ {member}", "{next}; } u; };")
+}
+
+const prototypes_by_keyword: List<Text> = [
+  "inline int g(void)",
+  "_Noreturn void g(void)",
+  "noreturn void g(void)",
+  "enum e g(void)",
+  "volatile size_t *g(void)",
+  "_Atomic int g(void)",
+  "__int128 g(void)",
+  "complex float g(void)",
+]
+
+test "a semicolon that's missing after any declared name is called that" {
+  declaration = each(
+    "int x",
+    "typedef struct \{ int i; } x",
+    "void f(int)",
+    "FILE *f(void)",
+    "inline int f(void)",
+  )
+
+  others: List<Text> = ["const int y", "typedef int y", "static int y", "extern int y"]
+  next = each(members_by_keyword + prototypes_by_keyword + others)
+  expect_semicolon_missed(declaration, "{next};")
+}
+
+test "a semicolon that's missing after any record is called that" {
+  record = each("struct a \{ int x; }", "const union a \{ int x; }", "struct a")
+  next = each(members_by_keyword + prototypes_by_keyword)
+  expect_semicolon_missed(record, "{next};")
+}
