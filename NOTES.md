@@ -108,3 +108,8 @@
 - A word that gcc has taken, such as `asm`, `linux` or `__int128`, can't be a name. Beside a record's
   brace it's refused for that reason, and not as a possible macro.
 - `bool`, `true`, `false`, `complex` and `noreturn` can't be names below their headers.
+- Where a `;` could end a declaration, and the tutor stops at a keyword that can begin one that it
+  supports, the reason is `expected ';', not 'int'`, with that keyword and at its line. After a record,
+  the tutor first reads past `const`, `typedef`, `static` or `extern`, as C does.
+- A type or qualifier that only a prototype may have, such as `enum` or `volatile`, counts as such a
+  keyword only if it begins what looks like a prototype. Otherwise it's said not to be supported.

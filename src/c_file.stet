@@ -25,6 +25,8 @@ type Reader {
 // record if its body is here.
 type Specifiers { base: Type, storage: Storage = :plain, tag: Text? = none, defined: CType? = none }
 
+fn Specifiers.is_record(self) -> Bool { @tag is not none or @defined is not none }
+
 type Declarator { name: Token, layers: List<Layer> }
 
 // Returns the records that are defined at the top level, in order.
@@ -55,9 +57,10 @@ fn Reader.declaration(edit self) -> Definition? {
   }
 
   specifiers = @specifiers()
+  if specifiers.is_record() and @is_at_declaration() { fail @missing_semicolon() }
   first_name = if @peek().text == ";" { none } else { some(@declare_names(specifiers)) }
   if first_name is none { @rule_out_prototype() }
-  @expect_symbol(";")
+  @end_declaration()
   name = specifiers.tag else first_name else fail start.refusal("this declares nothing")
   Definition { name, record: try specifiers.defined }
 }
@@ -111,7 +114,11 @@ fn Reader.specifiers(edit self) -> Specifiers {
       @skip_parameter_type()
       continue
     } else if @role() is some(:qualifier | :function_specifier) {
-      @allow_in_prototype(@unexpected(if has_type { "a name" } else { "a type" }))
+      if @unless_prototype is none and found?.is_record() == true and @is_at_declaration() {
+        @allow_in_prototype(@missing_semicolon())
+      } else {
+        @allow_in_prototype(@unexpected(if has_type { "a name" } else { "a type" }))
+      }
     } else if @is_at_scalar_word() and found is none {
       words.push(token)
     } else if has_type {
@@ -212,6 +219,7 @@ fn Reader.add_members(edit self, kind: Kind, keyword: Token, edit members: List<
   }
 
   if @peek().text == ";" { fail start.refusal("a member needs a name") }
+  if specifiers.defined is not none and @is_at_declaration() { fail @missing_semicolon() }
   loop {
     (name, declared) = @named_type(specifiers.base)
     @rule_out_prototype()
@@ -237,7 +245,7 @@ fn Reader.add_members(edit self, kind: Kind, keyword: Token, edit members: List<
     if not @eat(",") { break }
   }
 
-  @expect_symbol(";")
+  @end_declaration()
 }
 
 fn member_count(c_type: CType) -> Int {
@@ -316,6 +324,45 @@ fn Reader.eat(edit self, text: Str) -> Bool {
 
 fn Reader.expect_symbol(edit self, symbol: Str) {
   if not @eat(symbol) { fail @unexpected("'{symbol}'") }
+}
+
+fn Reader.end_declaration(edit self) {
+  if @is_at_declaration() {
+    @unless_prototype = none  // Only a prototype gets this far with one, so it isn't the fault.
+    fail @missing_semicolon()
+  }
+
+  @expect_symbol(";")
+}
+
+// Returns whether the next word is a keyword that begins a declaration that the tutor supports.
+fn Reader.is_at_declaration(self) -> Bool {
+  token = @peek()
+  match (token.text[..], @role()) {
+    _ if token.kind is not :word or @scope.can_be_name(token.text) => false
+    ("struct" | "union" | "void" | "bool" | "const", _) | (_, some(:function_specifier)) => true
+    ("enum", _) | (_, some(_)) => @looks_like_prototype()
+    (word, _) => c_scalars.is_scalar_word(word) or storage_for(word) is not none
+  }
+}
+
+// A prototype has a type and a name and then a `(`, apart from any stars and qualifiers.
+fn Reader.looks_like_prototype(self) -> Bool {
+  var words = 0
+  for token in @tokens[@at..] {
+    if token.text is "*" | "const" or c_names.role_in_prototype(token.text) is some(:qualifier) {
+      continue
+    }
+
+    if token.kind is not :word { return token.text == "(" and words >= 2 }
+    words += 1
+  }
+
+  panic("the last token isn't a word")
+}
+
+fn Reader.missing_semicolon(self) -> Refusal {
+  @peek().refusal("expected ';', not '{@peek().text}'")
 }
 
 fn Reader.unexpected(self, expected: Str) -> Refusal {

@@ -363,3 +363,29 @@ test "a semicolon that's missing after any record is called that" {
   next = each(members_by_keyword + prototypes_by_keyword)
   expect_semicolon_missed(record, "{next};")
 }
+
+test "a word that may follow a record's brace isn't where its semicolon is missed" {
+  above = "struct a \{ int x; }\n"
+  expect read("{above}typedef\nstruct b \{ int y; } b;") == "3: expected ';', not 'struct'"
+  expect read("{above}static inline int f(void);") == "2: expected ';', not 'inline'"
+  expect names_in("{above}volatile *f(void);") == "struct a"
+}
+
+test "a semicolon is missed after a record that has no name yet" {
+  expect read("typedef struct \{ int x; }\ntypedef int y;") == "2: expected ';', not 'typedef'"
+  expect shown("union \{ int x; }\nint y;") == "2: expected ';', not 'int'"
+}
+
+test "a keyword keeps its reason where no semicolon fits, or what it begins isn't supported" {
+  for member in ["char x, int y;", "char *int;", "char (x int);", "struct t int;", "size_t int;"] {
+    expect shown(member) == "1: int isn't supported here"
+  }
+
+  expect read("int struct s \{ int x; };") == "1: struct isn't supported here"
+  expect shown("struct s volatile *(*get)(void);") == "1: volatile isn't supported here"
+  for above in ["struct s \{ char x", "struct s \{ char x; }", "int x"] {
+    expect read("{above}\nvolatile int y;") == "2: volatile isn't supported here"
+    expect read("{above}\nenum e \{ red } y;") == "2: enums aren't supported"
+    expect read("{above}\n_Alignas(8) int y;") == "2: _Alignas isn't supported here"
+  }
+}
