@@ -92,6 +92,15 @@ fn Reader.unknown_type(edit self, take refusal: Refusal) -> Type {
   Type { base: :void }
 }
 
+// Where a type is due, a keyword that comes from a header is like any other name from one.
+fn unsupported_keyword(word: Token, follows_type: Bool) -> Refusal {
+  if follows_type or c_names.is_reserved(word.text) {
+    word.refusal("{word.text} isn't supported here")
+  } else {
+    word.refusal("unknown type {word.text}")
+  }
+}
+
 // Returns the next word's role, if it's a keyword that only a prototype may have.
 fn Reader.role(self) -> Role? {
   word = @tokens[@at].text
@@ -117,7 +126,7 @@ fn Reader.specifiers(edit self) -> Specifiers {
       if @unless_prototype is none and found?.is_record() == true and @is_at_declaration() {
         @allow_in_prototype(@missing_semicolon())
       } else {
-        @allow_in_prototype(@unexpected(if has_type { "a name" } else { "a type" }))
+        @allow_in_prototype(unsupported_keyword(token, has_type))
       }
     } else if @is_at_scalar_word() and found is none {
       words.push(token)
@@ -161,9 +170,7 @@ fn Reader.scalar_type(edit self, words: [Token]) -> Type {
   spelling = words[..known].map(word => word.text)
   spelled = c_scalars.from_words(spelling)
     else return @unknown_type(first.refusal("the type {spelling.join(" ")} isn't supported"))
-  if words.get(known) is some(other) {
-    return @unknown_type(other.refusal("{other.text} isn't supported here"))
-  }
+  if words.get(known) is some(other) { return @unknown_type(unsupported_keyword(other, known > 0)) }
 
   Type { base: :scalar(spelled) }
 }
@@ -376,7 +383,6 @@ fn Reader.unexpected(self, expected: Str) -> Refusal {
     (_, "\{") if @at > 0 and @tokens[@at - 1].text == ")" => "a function's body isn't supported"
     (_, "enum") => "enums aren't supported"
     (_, "__attribute__" | "__attribute") => "attributes aren't supported"
-    (_, "noreturn") if expected == "a type" => "unknown type noreturn"
     (_, word) if not @scope.can_be_name(word) => "{word} isn't supported here"
     (_, text) => "expected {expected}, not '{text}'"
   })

@@ -231,6 +231,7 @@ test "what only a prototype may have is refused in a member, a typedef and a var
     ("char *const __restrict__", "__restrict__ isn't supported here"),
     ("unsigned __int128", "__int128 isn't supported here"),
     ("double complex", "complex isn't supported here"),
+    ("complex double", "unknown type complex"),
     ("long double _Complex", "the type long double isn't supported"),
     ("noreturn int", "unknown type noreturn"),
     ("int noreturn", "noreturn isn't supported here"),
