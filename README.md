@@ -121,18 +121,20 @@ printed and drawn.
   names, and arrays of these. They may be `const`, or several to a declaration.
 - Array lengths that are a positive number, or a name from `#define NAME number`.
 - Comments, `#include <...>`, an include guard, `#pragma once` and function prototypes, which are all
-  passed over.
+  passed over. The guard should come first, since it's refused below most headers.
 
 **Anything else is refused.** The tutor prints the first such place, as in `lab.h:6: bit-fields aren't
-supported`, and exits with 2. It also exits with 2 if the file can't be read or has no records. Among
-what's refused:
+supported`, and exits with 2. In a prototype, it may blame an earlier word that only a prototype can
+have, such as a return type of `FILE *`. It also exits with 2 if the file can't be read or has no
+records. Among what's refused:
 - Bit-fields, enums, attributes, unnamed members, `long double`, `volatile`, lengths such as `N + 1`,
   initial values, function bodies and other `#` lines.
-- Unknown types, even behind a pointer as in `FILE *log`, and names that C forbids repeating.
+- Unknown types, even behind a pointer as in `FILE *log`, and names that C forbids repeating. A
+  pointer to a function can't be declared again with its parameters written differently, either.
 - A record of over 65,536 bytes, or over 100 members when it's written out, or with no members.
 - A length whose `#define` is above an `#include` that may redefine it, as <limits.h> does `NAME_MAX`.
-  Any header may, once the file has defined a macro that begins with `_`, even its include guard. A
-  length that's defined below every header is fine.
+  The tutor errs toward refusing, and trusts no header once the file has defined a macro that begins
+  with `_`, even its include guard. A length that's defined below every header is fine.
 - A name that begins with two underscores, directly before a record's `{` or directly after its `}`.
   It may be a macro that changes the layout, as `__EPOLL_PACKED` is.
 - A type with over 64 stars, `const`s and lengths, or brackets of any kind nested over 200 deep.
@@ -146,11 +148,13 @@ isn't fully checked, so one that gcc rejects may be passed over too. It still ca
 - An enum's definition, or braces, quotes or digraphs such as `<:` among its parameters.
 - A type that's left out, as in `f(void);`, or a nameless array in parentheses, as in `int ([3])`.
 - A length whose `#define` a header may redefine, as above.
-- In its return type, an array or a record's definition that a member couldn't have.
+- In its return type, an array that a member couldn't have, or a record that's defined after a word
+  such as `inline` or `volatile`.
 
 **Other macros from headers still go unnoticed, and can make the marks wrong.** No header is read, so
 the tutor takes them for the file's own names. Below <netdb.h>, the member `char *h_addr;` takes no
-room at all, but the tutor gives it 8 bytes. In `} PACKED;` it sees only a variable.
+room at all, but the tutor gives it 8 bytes. In `} PACKED;` it sees only a variable. It may also accept
+a file that gcc rejects for clashing with a header, as `typedef unsigned size_t;` does with <unistd.h>.
 
 ## What's proved
 These hold for every record and every answer, provided that the tutor doesn't crash or hang. They're
@@ -219,14 +223,15 @@ An explanation is one misunderstanding, or a pair of them, from the tutor's list
 - The review's order and its printing. Tests work it out again from the diagnoses on the screen.
 - That each mistaken rule does what its name says. A simulated student works generated exercises by
   the printed words of every name and pair, and tries aligning by whole size on the record itself
-  too, unless they forbid it. Each rule also has an example worked by hand, and gcc's own flags act
-  out three of them. The student works records such as a file may have too.
+  too, and aligning each record in an array, unless they forbid it. Each rule also has an example
+  worked by hand, and gcc's own flags act out three of them. The student works records such as a file
+  may have too.
 - That the tutor's list leaves out no pair. It explains a simulated student who follows any two
   names, apart from aligning a record both by its whole size and like its first member.
 - That the advice is true. Tests take each sentence as a fact, and try it on generated records.
 - That the search finds an exercise that separates the explanations. It does for any two single
   misunderstandings, and simulated students are diagnosed for each one and each listed pair, apart
   from two pairs in which one hides the other.
-- That the options in the greeting repeat the lesson.
+- That the options in the greeting repeat the lesson. They don't if the file's name isn't UTF-8.
 - Levels, scores and exit codes, and that long lessons and odd input cause no crash. Indexes and
   arithmetic that aren't proved safe are checked at run time.
