@@ -249,6 +249,21 @@ test "what only a prototype may have is refused in a member, a typedef and a var
   }
 }
 
+test "what only a prototype may have counts against the names after it, and not those before" {
+  expect read("int a, *volatile f(void), g(void);") == ""
+  expect read("int *volatile f(void), a, g(void);") == "1: volatile isn't supported here"
+  expect read("FILE *f(void); int a;") == ""
+}
+
+test "the first word that only a prototype may have is blamed for a later fault" {
+  for rest in ["f(3);", "f(void) __attribute__((pure));", "volatile a;", "(".repeat(999)] {
+    expect read("FILE *\n{rest}") == "1: unknown type FILE"
+  }
+
+  expect read("inline\nstruct s \{ int a\nint b; } f(void);") == "1: inline isn't supported here"
+  expect shown("FILE *f(void)\nint b;") == "1: unknown type FILE"
+}
+
 test "complex and noreturn are names, unless their headers are included" {
   expect shown("double complex; int noreturn;") == "double complex; int noreturn;"
   expect shown("int noreturn;", keyword_headers) == "3: noreturn isn't supported here"

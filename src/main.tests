@@ -620,6 +620,43 @@ test "a missing semicolon is called that" with scenarios {
   expect_refused("struct a \{ int x; }\nstruct b \{ int y; };\n", "2: expected ';', not 'struct'")
 }
 
+test "a prototype's unknown type is blamed if a variable shares it, but not for a missing semicolon"
+    with scenarios {
+  record = "struct s \{ char a; int b; };\n"
+  expect_refused(
+    "#include <stdio.h>\n{record}FILE *open_log(void),\n     *current;\n",
+    "3: unknown type FILE",
+  )
+
+  expect_refused(
+    "#include <stdio.h>\nFILE *open_log(void)\n{record}",
+    "3: expected ';', not 'struct'",
+  )
+}
+
+test "a guard that begins with an underscore lets a familiar header replace a length"
+    with scenarios {
+  expect_refused(
+    """
+      #ifndef _GUARD_H
+      #define _GUARD_H
+      #define N 3
+      #include <stdint.h>
+      struct s \{ char a[N]; uint32_t b; };
+      #endif
+
+      """,
+    "5: <stdint.h> may redefine N, so put its #define below the #include",
+  )
+}
+
+test "a file's own bool is refused above even a familiar header" with scenarios {
+  expect_refused(
+    "typedef int bool;\n#include <stdio.h>\nstruct s \{ char a; bool b; };\n",
+    "2: <stdio.h> may redefine bool, so put its typedef below the #include",
+  )
+}
+
 test "a file that's missing or has no records is refused" with scenarios {
   with_tool(() => {
     expect run_command("--from lab.h")

@@ -1,0 +1,1 @@
+struct row { char id; struct { double x; char tag; } cells[3]; char end; };
