@@ -1,16 +1,13 @@
 // Reads the records that a student's C file defines, and refuses whatever it would have to guess.
 import ./c_directives
+import ./c_members { Body }
 import ./c_names { Role }
 import ./c_scalars
 import ./c_scope { Layer, Scope, Storage, Type }
 import ./c_tokens { Refusal, Token }
-import ./c_types { CType, Definition, Kind, Length, Member }
-import ./layout { lay_out }
+import ./c_types { CType, Definition, Kind, Length }
 
 part c_parameters
-
-const max_record_size = 65_536
-const max_members = 100
 
 // The last token is the end of the file or a refusal, and is never consumed. `unless_prototype` is
 // the first thing in this declaration that only a prototype may have, such as the type FILE.
@@ -190,12 +187,11 @@ fn Reader.record(edit self, kind: Kind) -> Specifiers {
     fail (name else keyword).refusal("{tag else kind.name} is already defined")
   }
 
-  var members = List<Member>()
-  while not @eat("}") { @add_members(kind, keyword, edit members) }
-  if members.is_empty() { fail keyword.refusal("this {kind.name} has no members") }
+  var body = Body.new(kind, keyword)
+  while not @eat("}") { @add_members(edit body) }
+  record = body.finish()
   @rule_out_macro(@peek())
 
-  record = CType.record(kind, members)
   @scope.end_definition(id, record)
   Specifiers { base, tag, defined: record }
 }
@@ -216,8 +212,8 @@ fn Reader.rule_out_macro(self, beside_brace: Token) {
   }
 }
 
-// Reads one declaration in the record that begins at `keyword`.
-fn Reader.add_members(edit self, kind: Kind, keyword: Token, edit members: List<Member>) {
+// Reads one declaration in a record.
+fn Reader.add_members(edit self, edit body: Body) {
   start = @peek()
   specifiers = @specifiers()
   @rule_out_prototype()
@@ -230,37 +226,11 @@ fn Reader.add_members(edit self, kind: Kind, keyword: Token, edit members: List<
   loop {
     (name, declared) = @named_type(specifiers.base)
     @rule_out_prototype()
-    if members.any(earlier => earlier.name == name.text) {
-      fail name.refusal("this {kind.name} already has a member {name.text}")
-    }
-
-    member = @scope.written_out(name.text, declared)
-      else fail name.refusal("the type of {name.text} has no known size")
-    members.push(member)
-
-    // A huge member is caught before it can overflow the record's size.
-    so_far = CType.record(kind, copy members)
-    if lay_out(member.c_type, :real).size > max_record_size
-        or lay_out(so_far, :real).size > max_record_size {
-      fail keyword.refusal("this {kind.name} is over {max_record_size.with_commas()} bytes")
-    }
-
-    if member_count(so_far) > max_members {
-      fail keyword.refusal("this {kind.name} has over {max_members} members when written out")
-    }
-
+    body.add(name, declared, @scope)
     if not @eat(",") { break }
   }
 
   @end_declaration()
-}
-
-fn member_count(c_type: CType) -> Int {
-  match c_type {
-    :scalar(_) => 0
-    :array(element, _) => member_count(element)
-    :record(_, members) => members.sum(member => 1 + member_count(member.c_type))
-  }
 }
 
 // Reads a declarator, and returns its name and that name's type.
