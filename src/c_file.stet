@@ -7,7 +7,7 @@ import ./c_scope { Layer, Scope, Storage, Type }
 import ./c_tokens { Refusal, Token }
 import ./c_types { CType, Definition, Kind, Length }
 
-part c_parameters
+part c_parameters, c_specifiers
 
 // The last token is the end of the file or a refusal, and is never consumed. `unless_prototype` is
 // the first thing in this declaration that only a prototype may have, such as the type FILE.
@@ -17,12 +17,6 @@ type Reader {
   scope: Scope = Scope.new(),
   unless_prototype: Refusal? = none,
 }
-
-// What comes before the names in a declaration. `tag` is as in "struct node", and `defined` is the
-// record if its body is here.
-type Specifiers { base: Type, storage: Storage = :plain, tag: Text? = none, defined: CType? = none }
-
-fn Specifiers.is_record(self) -> Bool { @tag is not none or @defined is not none }
 
 type Declarator { name: Token, layers: List<Layer> }
 
@@ -81,95 +75,6 @@ fn Reader.allow_in_prototype(edit self, take refusal: Refusal) {
 
 fn Reader.rule_out_prototype(self) {
   if @unless_prototype is some(refusal) { fail refusal }
-}
-
-// Stands in for a type that the tutor doesn't know, which only a prototype may return.
-fn Reader.unknown_type(edit self, take refusal: Refusal) -> Type {
-  @allow_in_prototype(refusal)
-  Type { base: :void }
-}
-
-// Where a type is due, a keyword that comes from a header is like any other name from one.
-fn unsupported_keyword(word: Token, follows_type: Bool) -> Refusal {
-  if follows_type or c_names.is_reserved(word.text) {
-    word.refusal("{word.text} isn't supported here")
-  } else {
-    word.refusal("unknown type {word.text}")
-  }
-}
-
-// Returns the next word's role, if it's a keyword that only a prototype may have.
-fn Reader.role(self) -> Role? {
-  word = @tokens[@at].text
-  role = try c_names.role_in_prototype(word)
-  if @scope.can_be_name(word) { none } else { role }
-}
-
-fn Reader.specifiers(edit self) -> Specifiers {
-  var found: Specifiers? = none, words = List<Token>(), is_constant = false
-  var storage = Storage.plain
-  while @peek().kind is :word {
-    token = @peek()
-    has_type = found is not none or not words.is_empty()
-    if token.text == "const" {
-      is_constant = true
-    } else if storage is :plain and storage_for(token.text) is some(given) {
-      storage = given
-    } else if @is_at_atomic_type() and not has_type {
-      found = Specifiers { base: @unknown_type(@unexpected("a type")) }
-      @skip_parameter_type()
-      continue
-    } else if @role() is some(:qualifier | :function_specifier) {
-      if @unless_prototype is none and found?.is_record() == true and @is_at_declaration() {
-        @allow_in_prototype(@missing_semicolon())
-      } else {
-        @allow_in_prototype(unsupported_keyword(token, has_type))
-      }
-    } else if @is_at_scalar_word() and found is none {
-      words.push(token)
-    } else if has_type {
-      break  // Even a typedef's name is then the name that's being declared.
-    } else if Kind.from_name(token.text) is some(kind) {
-      found = @record(kind)
-      continue
-    } else if token.text == "void" {
-      found = Specifiers { base: Type { base: :void } }
-    } else if token.text == "enum" {
-      found = Specifiers { base: @unknown_type(@unexpected("a type")) }
-      @at += 1
-      _ = @name()
-      continue
-    } else if c_names.is_reserved(token.text) {
-      break
-    } else {
-      base = @scope.type_named(token) else @unknown_type(token.refusal("unknown type {token.text}"))
-      found = Specifiers { base }
-    }
-
-    @at += 1
-  }
-
-  var specifiers = found else Specifiers { base: @scalar_type(words) }
-  if is_constant { specifiers.base = specifiers.base.as_constant() }
-  Specifiers { ..specifiers, storage }
-}
-
-table storage_for(word: Str) -> Storage? {
-  "typedef" => :typedef
-  "static"  => :static
-  "extern"  => :extern
-  else      => none
-}
-
-fn Reader.scalar_type(edit self, words: [Token]) -> Type {
-  first = words.first() else fail @unexpected("a type")
-  known = words.find_where(word => not c_scalars.is_scalar_word(word.text)) else words.size
-  spelling = words[..known].map(word => word.text)
-  spelled = c_scalars.from_words(spelling)
-    else return @unknown_type(first.refusal("the type {spelling.join(" ")} isn't supported"))
-  if words.get(known) is some(other) { return @unknown_type(unsupported_keyword(other, known > 0)) }
-
-  Type { base: :scalar(spelled) }
 }
 
 // Reads from `struct` or `union` to the end of the tag, or of the body if there is one.

@@ -48,15 +48,6 @@ fn Reader.skip_parameter_type(edit self) {
   @skip_qualifiers()
 }
 
-fn Reader.is_at_scalar_word(self) -> Bool {
-  @peek().kind is :word and (c_scalars.is_scalar_word(@peek().text) or @role() is some(:arithmetic))
-}
-
-// `_Atomic(int)` is a whole type, where `_Atomic` alone is a qualifier.
-fn Reader.is_at_atomic_type(self) -> Bool {
-  @tokens[@at].text == "_Atomic" and @tokens[@at + 1].text == "("
-}
-
 fn Reader.skip_qualifiers(edit self) {
   while @peek().text is "const" | "register" or @role() is some(:qualifier) {
     if @is_at_atomic_type() { break }
