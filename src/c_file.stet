@@ -7,15 +7,15 @@ import ./c_scope { Layer, Scope, Storage, Type }
 import ./c_tokens { Refusal, Token }
 import ./c_types { CType, Definition, Kind, Length }
 
-part c_parameters, c_specifiers
+part c_declarations, c_parameters, c_specifiers
 
-// The last token is the end of the file or a refusal, and is never consumed. `unless_prototype` is
-// the first thing in this declaration that only a prototype may have, such as the type FILE.
+// The last token is the end of the file or a refusal, and is never consumed. `held_back` is a
+// refusal that a prototype would be spared. `Reader.declaration` decides what becomes of it.
 type Reader {
   tokens: List<Token>,
   at: Size = 0,
   scope: Scope = Scope.new(),
-  unless_prototype: Refusal? = none,
+  held_back: Refusal? = none,
 }
 
 type Declarator { name: Token, layers: List<Layer> }
@@ -25,21 +25,14 @@ pub fn read_records(file: [u8]) -> List<Definition> {
   var reader = Reader { tokens: c_directives.preprocess(c_tokens.tokenize(file)) }
   var definitions = List<Definition>()
   while reader.peek().kind is not :end {
-    reader.unless_prototype = none
-    found = reader.declaration() catch e {
-      fail reader.unless_prototype else match e {
-        Refusal(refusal) => refusal
-        TooDeep(_) => reader.peek().refusal("this is nested too deeply")
-      }
-    }
-
-    if found is some(definition) { definitions.push(definition) }
+    if reader.top_level_item() is some(definition) { definitions.push(definition) }
   }
 
   definitions
 }
 
-fn Reader.declaration(edit self) -> Definition? {
+// Reads an `#include` or a declaration, and returns the record if that defines one.
+fn Reader.top_level_item(edit self) -> Definition? {
   start = @peek()
   if start.kind is :header {
     @scope.include(start)
@@ -47,34 +40,10 @@ fn Reader.declaration(edit self) -> Definition? {
     return none
   }
 
-  specifiers = @specifiers()
-  if specifiers.is_record() and @is_at_declaration() { fail @missing_semicolon() }
-  first_name = if @peek().text == ";" { none } else { some(@declare_names(specifiers)) }
-  if first_name is none { @rule_out_prototype() }
-  @end_declaration()
-  name = specifiers.tag else first_name else fail start.refusal("this declares nothing")
+  var top_level = Place.top_level
+  (specifiers, names) = @declaration(edit top_level)
+  name = specifiers.tag else names.first() else fail start.refusal("this declares nothing")
   Definition { name, record: try specifiers.defined }
-}
-
-// Returns the first of the names.
-fn Reader.declare_names(edit self, specifiers: Specifiers) -> Text {
-  var names = List<Text>()
-  while names.is_empty() or @eat(",") {
-    (name, declared) = @named_type(specifiers.base)
-    if not declared.is_function() or specifiers.storage is :typedef { @rule_out_prototype() }
-    @scope.declare(name, specifiers.storage, declared)
-    names.push(name.text)
-  }
-
-  names[0]
-}
-
-fn Reader.allow_in_prototype(edit self, take refusal: Refusal) {
-  if @unless_prototype is none { @unless_prototype = refusal }
-}
-
-fn Reader.rule_out_prototype(self) {
-  if @unless_prototype is some(refusal) { fail refusal }
 }
 
 // Reads from `struct` or `union` to the end of the tag, or of the body if there is one.
@@ -92,13 +61,18 @@ fn Reader.record(edit self, kind: Kind) -> Specifiers {
     fail (name else keyword).refusal("{tag else kind.name} is already defined")
   }
 
-  var body = Body.new(kind, keyword)
-  while not @eat("}") { @add_members(edit body) }
-  record = body.finish()
+  record = @members(Body.new(kind, keyword))
   @rule_out_macro(@peek())
-
   @scope.end_definition(id, record)
   Specifiers { base, tag, defined: record }
+}
+
+// Reads a record's members and its `}`, and returns the record.
+fn Reader.members(edit self, take empty: Body) -> CType {
+  var place = Place.record(empty)
+  while not @eat("}") { _ = @declaration(edit place) }
+  :record(body) = take place else panic("a declaration only adds to its place")
+  body.finish()
 }
 
 // A macro before the `{` may stand in place of the tag, or after it.
@@ -115,27 +89,6 @@ fn Reader.rule_out_macro(self, beside_brace: Token) {
   if beside_brace.kind is :word and name.starts_with("__") and @scope.can_be_name(name) {
     fail beside_brace.refusal("{name} may be a macro that changes the layout")
   }
-}
-
-// Reads one declaration in a record.
-fn Reader.add_members(edit self, edit body: Body) {
-  start = @peek()
-  specifiers = @specifiers()
-  @rule_out_prototype()
-  if specifiers.storage is not :plain {
-    fail start.refusal("a member can't be declared with {specifiers.storage.name}")
-  }
-
-  if @peek().text == ";" { fail start.refusal("a member needs a name") }
-  if specifiers.defined is not none and @is_at_declaration() { fail @missing_semicolon() }
-  loop {
-    (name, declared) = @named_type(specifiers.base)
-    @rule_out_prototype()
-    body.add(name, declared, @scope)
-    if not @eat(",") { break }
-  }
-
-  @end_declaration()
 }
 
 // Reads a declarator, and returns its name and that name's type.
@@ -160,7 +113,7 @@ fn Reader.declarator(edit self) -> Declarator {
       if @eat("const") {
         pointers.push(:constant)
       } else {
-        @allow_in_prototype(@unexpected("a name"))
+        @hold_back(@unexpected("a name"))
         @at += 1
       }
     }
@@ -206,45 +159,6 @@ fn Reader.eat(edit self, text: Str) -> Bool {
 
 fn Reader.expect_symbol(edit self, symbol: Str) {
   if not @eat(symbol) { fail @unexpected("'{symbol}'") }
-}
-
-fn Reader.end_declaration(edit self) {
-  if @is_at_declaration() {
-    @unless_prototype = none  // Only a prototype gets this far with one, so it isn't the fault.
-    fail @missing_semicolon()
-  }
-
-  @expect_symbol(";")
-}
-
-// Returns whether the next word is a keyword that begins a declaration that the tutor supports.
-fn Reader.is_at_declaration(self) -> Bool {
-  token = @peek()
-  match (token.text[..], @role()) {
-    _ if token.kind is not :word or @scope.can_be_name(token.text) => false
-    ("struct" | "union" | "void" | "bool" | "const", _) | (_, some(:function_specifier)) => true
-    ("enum", _) | (_, some(_)) => @looks_like_prototype()
-    (word, _) => c_scalars.is_scalar_word(word) or storage_for(word) is not none
-  }
-}
-
-// A prototype has a type and a name and then a `(`, apart from any stars and qualifiers.
-fn Reader.looks_like_prototype(self) -> Bool {
-  var words = 0
-  for token in @tokens[@at..] {
-    if token.text is "*" | "const" or c_names.role_in_prototype(token.text) is some(:qualifier) {
-      continue
-    }
-
-    if token.kind is not :word { return token.text == "(" and words >= 2 }
-    words += 1
-  }
-
-  panic("the last token isn't a word")
-}
-
-fn Reader.missing_semicolon(self) -> Refusal {
-  @peek().refusal("expected ';', not '{@peek().text}'")
 }
 
 fn Reader.unexpected(self, expected: Str) -> Refusal {

@@ -12,13 +12,17 @@ pub type Layer = constant | pointer | array(Length) | function(parameters: Text)
 // The layers go from the base outward, so `char *names[3]` has a pointer and then an array.
 pub data Type { base: Base, layers: List<Layer> = [] }
 
-pub fn Type.is_function(self) -> Bool { @layers.last() is some(:function(_)) }
+fn Type.is_function(self) -> Bool { @layers.last() is some(:function(_)) }
 
 type Record { kind: Kind, state: State = :declared }
 type State = declared | being_defined | defined(CType, size: Size)
 
 // The word, if any, that says what kind of name a declaration makes.
 pub type Storage = typedef | static | extern | plain
+
+pub fn is_prototype(storage: Storage, declared: Type) -> Bool {
+  declared.is_function() and storage is not :typedef
+}
 
 // A function's type isn't kept, since nothing that's laid out depends on it.
 type Meaning = typed(Storage, Type) | function
@@ -42,8 +46,7 @@ pub fn Scope.can_be_name(self, word: Str) -> Bool {
 }
 
 pub fn Scope.declare(edit self, name: Token, storage: Storage, declared: Type) {
-  is_prototype = declared.is_function() and storage is not :typedef
-  if is_prototype { return @add_name(name, :function) }
+  if is_prototype(storage, declared) { return @add_name(name, :function) }
   if storage is :static | :plain and @size_of(declared) is none {
     fail name.refusal("the type of {name.text} has no known size")
   }

@@ -71,13 +71,7 @@ fn Reader.eat_prototype_word(edit self, edit so_far: Gathered) -> Bool {
   if @is_at_atomic_type() and not so_far.has_type() { return false }
   match @role() {
     some(:arithmetic) if so_far.named is none => so_far.words.push(@peek())
-    some(:qualifier | :function_specifier) => {
-      if @unless_prototype is none and so_far.named?.is_record() == true and @is_at_declaration() {
-        @allow_in_prototype(@missing_semicolon())
-      } else {
-        @allow_in_prototype(unsupported_keyword(@peek(), so_far.has_type()))
-      }
-    }
+    some(:qualifier | :function_specifier) => @hold_back_qualifier(so_far)
     else => return false
   }
 
@@ -88,20 +82,14 @@ fn Reader.eat_prototype_word(edit self, edit so_far: Gathered) -> Bool {
 // Reads a type that only a prototype may return: an enum, `_Atomic(int)` or an unknown name.
 fn Reader.prototype_type(edit self) -> Specifiers {
   word = @peek()
-  is_keyword = c_names.is_reserved(word.text)
-  base = @unknown_type(
-    if is_keyword { @unexpected("a type") } else { word.refusal("unknown type {word.text}") }
-  )
-  if not is_keyword {
+  if not c_names.is_reserved(word.text) {
     @at += 1
-  } else if @eat("enum") {
-    _ = @name()
-  } else if @is_at_atomic_type() {
-    @skip_parameter_type()
-  } else {
-    fail @unexpected("a type")
+    return Specifiers { base: @unknown_type(word.refusal("unknown type {word.text}")) }
   }
 
+  if word.text != "enum" and not @is_at_atomic_type() { fail @unexpected("a type") }
+  base = @unknown_type(@unexpected("a type"))
+  if @eat("enum") { _ = @name() } else { @skip_parameter_type() }
   Specifiers { base }
 }
 
@@ -118,7 +106,7 @@ fn Reader.scalar_type(edit self, words: [Token]) -> Type {
 
 // Stands in for a type that the tutor doesn't know, which only a prototype may return.
 fn Reader.unknown_type(edit self, take refusal: Refusal) -> Type {
-  @allow_in_prototype(refusal)
+  @hold_back(refusal)
   Type { base: :void }
 }
 
