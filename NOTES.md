@@ -94,10 +94,10 @@ These hold for made-up records and for those in my own file.
   so does each member in it. An array counts once.
 - `bool`, `size_t` and `int8_t` to `uint64_t` need no `#include`. A file may have its own typedef for
   one, which is written out unless a header or a use of the name comes first. `_Bool` is `bool`.
-- Such a typedef is refused if it disagrees with a header that src/c_scalars.stet lists for it, or is a
+- Such a typedef is refused if it disagrees with a header that src/c_headers.stet lists for it, or is a
   `bool` above any `#include`.
 - A number is a whole one, read as C reads it, so `010` is 8 there.
-- Any header is taken to redefine any macro, apart from the ten in src/c_names.stet. Each of those is
+- Any header is taken to redefine any macro, apart from the ten in src/c_headers.stet. Each of those is
   taken to have the macros of all ten, and names that look like theirs, such as `INTERFACE_MAX`.
 - An include guard comes before all else that the file defines, and can't be below a header that may
   define its name. If its `#define` has a number, its `#endif` has to end the file.

@@ -1,4 +1,5 @@
 // Carries out the few `#` lines that a student's file may have, and refuses the others.
+import ./c_headers { Inclusion }
 import ./c_names
 import ./c_tokens { Refusal, Token, refused }
 
@@ -64,15 +65,7 @@ fn Preprocessor.obey(edit self, tokens: [Token], later: [List<Token>]) {
 
   match tokens[1..].map(token => token.text[..]) {
     ["pragma", "once"] => {}
-    ["include", header] if tokens[2].kind is :header => {
-      // A macro such as _GNU_SOURCE makes even a familiar header define more than the tutor knows.
-      may_define_more = @macros.any((name, _) => name.starts_with("_"))
-      for name, edit macro in @macros {
-        if may_define_more or c_names.may_define(header, name) { macro.doubted_by = header }
-      }
-
-      @output.push(tokens[2])
-    }
+    ["include", _] if tokens[2].kind is :header => @include(tokens[2])
     ["define", _, _] if tokens[3].integer() is not none => @define(tokens[2], tokens[3])
     // Only the guard's own `#define` finds a guard and no macros.
     ["define", _] if @guard is not none and @macros.is_empty() => @define(tokens[2], none)
@@ -94,12 +87,23 @@ fn Preprocessor.obey(edit self, tokens: [Token], later: [List<Token>]) {
   }
 }
 
+fn Preprocessor.include(edit self, header: Token) {
+  inclusion = Inclusion(header.text, @macros)
+  for name, edit macro in @macros {
+    if inclusion.may_define(name) { macro.doubted_by = header.text }
+  }
+
+  @output.push(header)
+}
+
 // A guard comes before anything that the file defines, and its name can't be defined already.
 fn Preprocessor.can_be_guard(self, name: Str, next_line: [Token]) -> Bool {
   @guard is none
     and @macros.is_empty()
     and not c_names.is_reserved(name)
-    and @output.all(token => token.kind is :header and not c_names.may_define(token.text, name))
+    and @output.all(token => {
+      token.kind is :header and not Inclusion(token.text, @macros).may_define(name)
+    })
     and next_line.first_items(3).map(token => token.text[..]) == ["#", "define", name]
 }
 

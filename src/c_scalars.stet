@@ -53,11 +53,3 @@ pub table Standard | scalar: Scalar | identity: Str {
 pub fn Standard.spelled(self) -> Spelled {
   Spelled { scalar: @scalar, spelling: @name, identity: @identity }
 }
-
-pub fn Standard.is_declared_by(self, header: Str) -> Bool {
-  match self {
-    :bool => header == "<stdbool.h>"
-    :size_t => header is "<stddef.h>" | "<stdio.h>" | "<stdlib.h>" | "<string.h>"
-    else => header is "<stdint.h>" | "<inttypes.h>"
-  }
-}

@@ -1,4 +1,5 @@
 // What a student's file has declared so far, and C's rules for putting types together.
+import ./c_headers
 import ./c_names
 import ./c_scalars { Spelled, Standard }
 import ./c_tokens { Refusal, Token }
@@ -95,13 +96,17 @@ pub fn Scope.type_named(edit self, name: Token) -> Type? {
 }
 
 pub fn Scope.include(edit self, header: Token) {
-  // `bool` is a macro, so a header would replace the file's own typedef without a complaint.
-  if @names.get("bool") is some(:typed(_, own)) and not own.is_same(type_of(:bool)) {
-    fail header.refusal("{header.text} may redefine bool, so put its typedef below the #include")
+  for standard in c_headers.macro_types {
+    name = standard.name
+    if @names.get(name) is some(:typed(_, own)) and not own.is_same(type_of(standard)) {
+      fail header.refusal(
+        "{header.text} may redefine {name}, so put its typedef below the #include"
+      )
+    }
   }
 
-  @taken_by_headers.extend(c_names.words_taken_by(header.text))
-  for standard in Standard.all.filter(each => each.is_declared_by(header.text)) {
+  @taken_by_headers.extend(c_headers.words_taken_by(header.text))
+  for standard in Standard.all.filter(each => c_headers.declares(header.text, each)) {
     @declare(
       Token { kind: :word, text: standard.name, line: header.line },
       :typedef,
