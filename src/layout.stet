@@ -87,10 +87,10 @@ fn placing_order(members: [Layout], rules: Rules) -> List<Int> {
 fn member_alignment(members: [Layout], at: Size, rules: Rules) -> Alignment {
   member = members[at]
   if rules.has(:no_padding) { return 1 }
-  if rules.has(:word_slots) { return 8 }
+  if rules.has(:all_aligned_to_eight) { return 8 }
   if rules.has(:aligned_to_size) { return alignment_of_scalar_holding(member.size) }
 
-  alignment = if rules.has(:widest_for_all) {
+  alignment = if rules.has(:all_as_most_aligned) {
     members.map(each => each.alignment).max() else panic("the record has this member")
   } else {
     member.alignment

@@ -34,9 +34,9 @@ test "each mistake about alignment, worked by hand" {
   record = struct_of([char(), short(), :array(char(), 3), double(), char()])
   expect outline(record) == "0 2 4 8 16 / 24"
   expect outline(record, :one(:no_padding)) == "0 1 3 6 14 / 15"
-  expect outline(record, :one(:word_slots)) == "0 8 16 24 32 / 40"
+  expect outline(record, :one(:all_aligned_to_eight)) == "0 8 16 24 32 / 40"
   expect outline(record, :one(:aligned_to_four)) == "0 2 4 8 16 / 20"
-  expect outline(struct_of([char(), char(), int()]), :one(:widest_for_all)) == "0 4 8 / 12"
+  expect outline(struct_of([char(), char(), int()]), :one(:all_as_most_aligned)) == "0 4 8 / 12"
   expect outline(struct_of([char(), :array(char(), 3)]), :one(:aligned_to_size)) == "0 4 / 8"
 
   nested = struct_of([char(), struct_of([short(), int()])])

@@ -401,7 +401,7 @@ test "one diagnosis can take several exercises off the review" with scenarios {
   expect_review(
     "--seed 5 --level 2 --rounds 3",
     "8\n24\n24\n40\n4\n16\n72 30 2b 54 74 5a 00 00 12 3b 47 20 00 00 00 00\n1\n10\n8\n16\n",
-    [(:two(:widest_for_all, :rounded_to_eight), 1)],
+    [(:two(:all_as_most_aligned, :rounded_to_eight), 1)],
   )
 }
 

@@ -7,10 +7,10 @@ test "suspects that answer alike, or correctly, aren't said to be told apart" {
     :one(:big_endian),
     :one(:no_padding),
     :one(:no_trailing_padding),
-    :one(:word_slots),
+    :one(:all_aligned_to_eight),
   ]
 
-  expect Probe(exercise, suspects).told_apart == [:one(:no_padding), :one(:word_slots)]
+  expect Probe(exercise, suspects).told_apart == [:one(:no_padding), :one(:all_aligned_to_eight)]
 }
 
 fn expect_separated(suspects: [Rules], level: Level) {

@@ -108,12 +108,12 @@ test "findings are in the order of the first exercise that still counts" {
   progress.add_wrong([:one(:reordered)], 1)
   progress.add_wrong([:two(:aligned_to_four, :no_trailing_padding)], 2)
   progress.add_wrong([:one(:no_padding)], 1)
-  progress.add_wrong([:two(:word_slots, :big_endian)], 2)
+  progress.add_wrong([:two(:all_aligned_to_eight, :big_endian)], 2)
   progress.add_wrong([:one(:reordered)], 1)
   expect progress.findings().map((rules, count) => (rules, count)) == [
     (Rules.one(:no_padding), 1),
     (Rules.two(:aligned_to_four, :no_trailing_padding), 1),
-    (Rules.two(:word_slots, :big_endian), 1),
+    (Rules.two(:all_aligned_to_eight, :big_endian), 1),
     (Rules.one(:reordered), 1),
   ]
 }

@@ -28,7 +28,7 @@ test "every single mistake is pinned down" {
 test "every two mistakes are pinned down, unless one always hides the other" {
   hidden: List<Rules> = [
     :two(:no_padding, :no_trailing_padding),
-    :two(:word_slots, :rounded_to_eight),
+    :two(:all_aligned_to_eight, :rounded_to_eight),
   ]
   student = each(explanations.filter(rules => rules is :two(_, _)))
   expect is_diagnosed(student, 1, 3, 200) == not hidden.has(student)

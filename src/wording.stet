@@ -148,35 +148,35 @@ const back_to_back = "(array elements are back to back, so only the first has to
 
 // Says how two mistakes are applied together, where their titles leave more than one way.
 table how_combined(first: Mistake, second: Mistake) -> Str? {
-  :no_padding                     | :reordered           => "(in sorting, every record's alignment counts as 1)"
-  :word_slots or :aligned_to_four | :reordered           => "(in sorting, scalars and their arrays keep their real alignment)"
-  :widest_for_all                 | :reordered           => "(in sorting, every member keeps its real alignment)"
-  :aligned_to_size                | :reordered           => "(an array sorts as its element, a record by its largest member's alignment)"
-  :aligned_as_first               | :reordered           => "(the first member is the one that's declared first)"
-  :word_slots or :widest_for_all  | :no_trailing_padding => back_to_back
-  :aligned_to_size                | :no_trailing_padding => back_to_back
-  :aligned_as_first               | :no_trailing_padding => back_to_back
-  _                               | _                    => none
+  :no_padding                               | :reordered               => "(in sorting, every record's alignment counts as 1)"
+  :all_aligned_to_eight or :aligned_to_four | :reordered               => "(in sorting, scalars and their arrays keep their real alignment)"
+  :all_as_most_aligned                      | :reordered               => "(in sorting, every member keeps its real alignment)"
+  :aligned_to_size                          | :reordered               => "(an array sorts as its element, a record by its largest member's alignment)"
+  :aligned_as_first                         | :reordered               => "(the first member is the one that's declared first)"
+  :all_aligned_to_eight or :all_as_most_aligned | :no_trailing_padding => back_to_back
+  :aligned_to_size                          | :no_trailing_padding     => back_to_back
+  :aligned_as_first                         | :no_trailing_padding     => back_to_back
+  _                                         | _                        => none
 }
 
 table advice(mistake: Mistake) -> Str {
-  :no_padding          => "Each member starts at a multiple of its alignment, even if that leaves a gap."
-  :word_slots          => "A member only needs a multiple of its own alignment, so small ones share a word."
-  :widest_for_all      => "The most aligned member aligns the record. Each member keeps its own alignment."
-  :aligned_to_four     => "On x86-64, a long, a double and a pointer are each aligned to 8."
-  :aligned_to_size     => "However large an array or record is, it's aligned like its widest scalar."
-  :aligned_as_first    => "A record is aligned like its most aligned member, wherever that member is."
-  :no_trailing_padding => "A record's size is rounded up to its alignment, so arrays of it stay aligned."
-  :rounded_to_eight    => "A record's size is only rounded up to its own alignment, which may be under 8."
-  :union_as_struct     => "A union's members share their bytes. All of them start where the union does."
-  :reordered           => "C keeps a struct's members in the order that they're declared."
-  :four_byte_words     => "On x86-64 Linux, a long and a pointer each take 8 bytes."
-  :inner_offsets       => "For an offset in v, add the offset in v of the record that declares the member."
-  :big_endian          => "x86-64 is little-endian: an integer's least significant byte comes first."
-  :record_reversed     => "Little-endian reverses the bytes within each integer. Members stay in place."
-  :listed_backward     => "Start at offset 0, with the first member's least significant byte."
-  :array_reversed      => "Element 0 has the lowest address. Only the bytes within an integer are reversed."
-  :digits_reversed     => "Byte order moves whole bytes, which are pairs of digits: 0x1234 is 34 12."
+  :no_padding           => "Each member starts at a multiple of its alignment, even if that leaves a gap."
+  :all_aligned_to_eight => "A member only needs a multiple of its own alignment, so small ones share a word."
+  :all_as_most_aligned  => "The most aligned member aligns the record. Each member keeps its own alignment."
+  :aligned_to_four      => "On x86-64, a long, a double and a pointer are each aligned to 8."
+  :aligned_to_size      => "However large an array or record is, it's aligned like its widest scalar."
+  :aligned_as_first     => "A record is aligned like its most aligned member, wherever that member is."
+  :no_trailing_padding  => "A record's size is rounded up to its alignment, so arrays of it stay aligned."
+  :rounded_to_eight     => "A record's size is only rounded up to its own alignment, which may be under 8."
+  :union_as_struct      => "A union's members share their bytes. All of them start where the union does."
+  :reordered            => "C keeps a struct's members in the order that they're declared."
+  :four_byte_words      => "On x86-64 Linux, a long and a pointer each take 8 bytes."
+  :inner_offsets        => "For an offset in v, add the offset in v of the record that declares the member."
+  :big_endian           => "x86-64 is little-endian: an integer's least significant byte comes first."
+  :record_reversed      => "Little-endian reverses the bytes within each integer. Members stay in place."
+  :listed_backward      => "Start at offset 0, with the first member's least significant byte."
+  :array_reversed       => "Element 0 has the lowest address. Only the bytes within an integer are reversed."
+  :digits_reversed      => "Byte order moves whole bytes, which are pairs of digits: 0x1234 is 34 12."
 }
 
 fn corrections(exercise: Exercise, given: [Answer]) -> Text {
