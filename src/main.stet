@@ -108,7 +108,7 @@ fn teach(options: Options, records: List<Definition>?) {
 
   seed = options.seed else Random.below(1_000_000)
   var lesson = Tutor.new(seed, options.level, records), input = io.stdin()
-  help: Text = if records is none { wording.help } else { wording.help_for_files() }
+  help = if records is none { wording.help } else { wording.help_for_files }
   io.write_stdout(wording.greeting(seed, options.level, options.from?.text()))
   while options.rounds != lesson.exercises_set and not lesson.is_over() {
     probe = lesson.next_exercise()

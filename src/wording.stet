@@ -25,15 +25,11 @@ fn option_for(file: Str) -> Text {
   "--from{if file.starts_with("-") { "=" } else { " " }}{shlex.quote(file)}"
 }
 
-pub const help = """
+pub const help = "{scalar_sizes}{rules_and_commands}"
+pub const help_for_files = "{scalar_sizes}{sizes_in_files}{rules_and_commands}"
+
+const scalar_sizes = """
     char is 1 byte, short 2, int and float 4, and long, double and pointers 8.
-    A scalar is aligned to its size, and an array like its element.
-    A struct or union is aligned like its most aligned member.
-    A struct's members go in order, each at the next multiple of its alignment.
-    A union's members all start where the union does.
-    The size of a struct or union is rounded up to a multiple of its alignment.
-    Within an integer, the least significant byte has the lowest address.
-    Type skip to see the answers, or quit to end the lesson.
 
   """
 
@@ -44,11 +40,16 @@ const sizes_in_files = """
 
   """
 
-// The sizes of the types that only a file has go just below the others.
-pub fn help_for_files() -> Text {
-  (sizes, rest) = help.cut('\n')
-  "{sizes}\n{sizes_in_files}{rest else panic("help has several lines")}"
-}
+const rules_and_commands = """
+    A scalar is aligned to its size, and an array like its element.
+    A struct or union is aligned like its most aligned member.
+    A struct's members go in order, each at the next multiple of its alignment.
+    A union's members all start where the union does.
+    The size of a struct or union is rounded up to a multiple of its alignment.
+    Within an integer, the least significant byte has the lowest address.
+    Type skip to see the answers, or quit to end the lesson.
+
+  """
 
 pub fn heading(number: Int, level: Level, probe: Probe) -> Text {
   subject = probe.exercise.name else "level {level}"
@@ -116,47 +117,53 @@ fn diagnosis(suspects: [Rules], exercises_covered: Size) -> Text {
   [only] = suspects
     else return "{answers} are exactly what you'd get by any one of these:\n{bullets(suspects)}"
 
-  advice_lines = only.mistakes().map(mistake => "{advice(mistake)}\n")
-  "{answers} are exactly what you'd get by:\n{bullets(suspects)}\n{advice_lines.join("")}"
+  "{answers} are exactly what you'd get by:\n{bullets(suspects)}\n{advice_on(only)}"
 }
 
 fn bullets(explanations: [Rules]) -> Text {
-  explanations
-    .map(rules => {
-      titles = rules.mistakes().map(mistake => name_in(rules, mistake)).join("\n    together with ")
-      if rules is :two(first, second) and how_combined(first, second) is some(how) {
-        "  * {titles}\n    {how}\n"
-      } else {
-        "  * {titles}\n"
-      }
-    })
-    .join("")
+  explanations.map(rules => "  * {name_of(rules)}\n").join("")
 }
 
-// Aligning by whole size could be taken to round the record's own size too, unless the mistake that
-// it's paired with says how a record ends.
-fn name_in(rules: Rules, mistake: Mistake) -> Text {
-  says_how_records_end = rules.has(:no_trailing_padding) or rules.has(:rounded_to_eight)
-  if mistake is :aligned_to_size and not says_how_records_end {
-    "{mistake.title}\n    (this aligns members; a record's size rounds to its most aligned member)"
-  } else {
-    mistake.title
+fn name_of(rules: Rules) -> Text {
+  match rules {
+    :real => ""
+    :one(only) => clarified_title(only, none)
+    :two(first, second) => {
+      "{clarified_title(first, second)}\n    together with {clarified_title(second, first)}"
+    }
   }
 }
 
+fn clarified_title(mistake: Mistake, partner: Mistake?) -> Text {
+  line = clarification(mistake, partner) else return mistake.title
+  "{mistake.title}\n    {line}"
+}
+
+const scalars_sort_as_usual = "(in sorting, scalars and their arrays keep their real alignment)"
 const back_to_back = "(array elements are back to back, so only the first has to be aligned)"
 
-// Says how two mistakes are applied together, where their titles leave more than one way.
-table how_combined(first: Mistake, second: Mistake) -> Str? {
-  :no_padding                               | :reordered               => "(in sorting, every record's alignment counts as 1)"
-  :all_aligned_to_eight or :aligned_to_four | :reordered               => "(in sorting, scalars and their arrays keep their real alignment)"
-  :all_as_most_aligned                      | :reordered               => "(in sorting, every member keeps its real alignment)"
-  :aligned_to_size                          | :reordered               => "(an array sorts as its element, a record by its largest member's alignment)"
-  :aligned_as_first                         | :reordered               => "(the first member is the one that's declared first)"
-  :all_aligned_to_eight or :all_as_most_aligned | :no_trailing_padding => back_to_back
-  :aligned_to_size                          | :no_trailing_padding     => back_to_back
-  :aligned_as_first                         | :no_trailing_padding     => back_to_back
-  _                                         | _                        => none
+// Returns the line that goes below a title if it could be worked in more than one way. `partner` is
+// the other mistake in a pair. Aligning by whole size could be taken to round the record's own size
+// too, unless its partner says how a record ends.
+table clarification(mistake: Mistake, partner: Mistake?) -> Str? {
+  :aligned_to_size     | some(:no_trailing_padding)  => none
+  :aligned_to_size     | some(:rounded_to_eight)     => none
+  :aligned_to_size     | _                           => "(this aligns members; a record's size rounds to its most aligned member)"
+  :reordered           | some(:no_padding)           => "(in sorting, every record's alignment counts as 1)"
+  :reordered           | some(:all_aligned_to_eight) => scalars_sort_as_usual
+  :reordered           | some(:aligned_to_four)      => scalars_sort_as_usual
+  :reordered           | some(:all_as_most_aligned)  => "(in sorting, every member keeps its real alignment)"
+  :reordered           | some(:aligned_to_size)      => "(an array sorts as its element, a record by its largest member's alignment)"
+  :reordered           | some(:aligned_as_first)     => "(the first member is the one that's declared first)"
+  :no_trailing_padding | some(:all_aligned_to_eight) => back_to_back
+  :no_trailing_padding | some(:all_as_most_aligned)  => back_to_back
+  :no_trailing_padding | some(:aligned_to_size)      => back_to_back
+  :no_trailing_padding | some(:aligned_as_first)     => back_to_back
+  _                    | _                           => none
+}
+
+fn advice_on(rules: Rules) -> Text {
+  rules.mistakes().map(mistake => "{advice(mistake)}\n").join("")
 }
 
 table advice(mistake: Mistake) -> Str {
@@ -182,19 +189,23 @@ table advice(mistake: Mistake) -> Str {
 fn corrections(exercise: Exercise, given: [Answer]) -> Text {
   var text = ""
   for at, correct in exercise.answers(:real) {
-    statement = "{label(exercise.questions[at])}: {notation.show(correct)}"
-    if correct == given[at] {
-      text.add("  right  {statement}\n")
-    } else if given[at] is :bytes(bytes) {
-      // The student's bytes line up below the correct ones, and may need more than one line.
-      rows = bytes.chunks(16).map(row => notation.show(:bytes(row)))
-      text.add("  wrong  {statement}\n{" ".repeat(17)}not {rows.join("\n{" ".repeat(21)}")}\n")
-    } else {
-      text.add("  wrong  {statement}, not {notation.show(given[at])}\n")
+    is_right = correct == given[at]
+    start = "  {if is_right { "right" } else { "wrong" }}  {label(exercise.questions[at])}: "
+    text.add("{start}{notation.show(correct)}")
+    match given[at] {
+      _ if is_right => text.add("\n")
+      :number(_) => text.add(", not {notation.show(given[at])}\n")
+      :bytes(bytes) => text.add("\n{wrong_bytes(bytes, column: start.size)}\n")
     }
   }
 
   text
+}
+
+// The student's bytes line up below the correct ones, and may need more than one line.
+fn wrong_bytes(bytes: [u8], column: Size) -> Text {
+  rows = bytes.chunks(16).map(row => notation.show(:bytes(row)))
+  "not ".pad_start(column) + rows.join("\n{" ".repeat(column)}")
 }
 
 pub fn solution(exercise: Exercise) -> Text {
@@ -213,7 +224,7 @@ pub fn summary(progress: Progress) -> Text {
   var text = "\nYou got {progress.correct} of {progress.answered.with_noun("exercise", "exercises")} right.\n"
   for rules, count in progress.findings() {
     text.add("\nTo review, from {count.with_noun("exercise", "exercises")}:\n{bullets([rules])}")
-    for mistake in rules.mistakes() { text.add("{advice(mistake)}\n") }
+    text.add(advice_on(rules))
   }
 
   text
