@@ -1,5 +1,4 @@
 // These tests run the real main on a simulated machine.
-import shlex
 import server/scenarios { CommandResult, run_command, write_file }
 import ./rules { Rules, explanations }
 import ./wavering_student { typed_while_wavering }
@@ -7,7 +6,7 @@ import ./wavering_student { typed_while_wavering }
 const whole_size = "aligning by whole size (3 or 4 bytes to 4, any larger to 8)"
 const members_only = "(this aligns members; a record's size rounds to its most aligned member)"
 
-fn with_tool(scene: fn()) { scenarios.run(main, autostart: false, scene) }
+pub fn with_tool(scene: fn()) { scenarios.run(main, autostart: false, scene) }
 
 // Returns the lines that a student types who follows these rules through a whole lesson.
 fn typed_by(rules: Rules, seed: Int, level: Level, rounds: Int) -> Text {
@@ -485,37 +484,6 @@ test "the screen names just what the tutor decided, within 80 columns" (
   })
 }
 
-fn expect_greeted(options: Str, repeating_options: Str) {
-  with_tool(() => {
-    expect run_command(options).stdout.lines()[0]
-      == "Structure Padding Tutor ({repeating_options} repeats this lesson)"
-  })
-}
-
-test "the greeting gives a level above 1, on one line however long the seed is" with scenarios {
-  expect_greeted("--seed 11 --level 3", "--seed 11 --level 3")
-  expect_greeted("--level 2 --rounds 3 --seed 3", "--seed 3 --level 2")
-  expect_greeted("--seed -9223372036854775808 --level 3", "--seed -9223372036854775808 --level 3")
-}
-
-test "the greeting doesn't give level 1" with scenarios {
-  expect_greeted(each("--seed 10", "--level 1 --seed 10 --rounds 2"), "--seed 10")
-}
-
-test "the options in the greeting repeat the lesson" (seed: Int) with scenarios {
-  options = "{each("", "--seed {seed}")} {each("", "--level 1", "--level 2", "--level 3")}"
-
-  // These lines follow one of those lessons. In the others, they're mostly wrong or unreadable.
-  input = typed_while_wavering(seed, 2, 6)
-  with_tool(() => {
-    lesson = run_command(options.trim(), input: input)
-    greeting = lesson.stdout.lines()[0]
-    advised =
-      greeting.cut('(').1?.strip_suffix(" repeats this lesson)") else panic("expected options")
-    expect lesson.exit_code == 0 and run_command(advised, input: input) == lesson
-  })
-}
-
 test "options out of range are refused" with scenarios {
   with_tool(() => {
     expect run_command("--level 4") == CommandResult {
@@ -524,147 +492,6 @@ test "options out of range are refused" with scenarios {
     }
 
     expect run_command("--rounds 0").exit_code == 2
-  })
-}
-
-test "a refused file gets just its first fault, on standard error" with scenarios {
-  with_tool(() => {
-    write_file(
-      "flags.h",
-      """
-        struct fine \{ char a; int b; };
-        /* two
-           lines */
-        struct flags \{
-            char kind;
-            unsigned ready : 1;
-            long double x;
-        };
-
-        """,
-    )
-    expect run_command("--from flags.h --seed 1")
-      == CommandResult { exit_code: 2, stderr: "flags.h:6: bit-fields aren't supported\n" }
-
-    write_file(
-      "wire.h",
-      """
-        #include <stdint.h>
-
-        #pragma pack(1)
-        struct header \{ uint8_t kind; uint32_t length; };
-
-        """,
-    )
-    expect run_command("--from wire.h --seed 1")
-      == CommandResult { exit_code: 2, stderr: "wire.h:3: this # line isn't supported\n" }
-  })
-}
-
-fn expect_refused(file: Str, line_and_reason: Str) {
-  with_tool(() => {
-    write_file("lab.h", file)
-    expect run_command("--seed 1 --from lab.h")
-      == CommandResult { exit_code: 2, stderr: "lab.h:{line_and_reason}\n" }
-  })
-}
-
-test "a record that a header's macro may pack is refused" with scenarios {
-  expect_refused(
-    """
-      #include <stdint.h>
-      #include <sys/epoll.h>
-      struct s \{
-          uint32_t events;
-          uint64_t data;
-      } __EPOLL_PACKED;
-
-      """,
-    "6: __EPOLL_PACKED may be a macro that changes the layout",
-  )
-}
-
-test "a nested record that may be packed is refused, even with no #include" with scenarios {
-  expect_refused(
-    """
-      struct frame \{
-          char kind;
-          struct __packed \{ char tag; int value; } body;
-      };
-
-      """,
-    "3: __packed may be a macro that changes the layout",
-  )
-}
-
-test "a length is refused if a macro above it lets a familiar header replace it" with scenarios {
-  (feature, length, header) = each(
-    ("_GNU_SOURCE 1", "SIZE_WIDTH", "<stdint.h>"),
-    ("_XOPEN_SOURCE 500", "L_cuserid", "<stdio.h>"),
-  )
-
-  expect_refused(
-    """
-      #define {feature}
-      #define {length} 10
-      #include {header}
-      struct s \{ char size[{length}]; uint32_t mode; };
-
-      """,
-    "4: {header} may redefine {length}, so put its #define below the #include",
-  )
-}
-
-test "a missing semicolon is called that" with scenarios {
-  expect_refused("struct s \{\n    char x\n    int y;\n};\n", "3: expected ';', not 'int'")
-  expect_refused("struct a \{ int x; }\nstruct b \{ int y; };\n", "2: expected ';', not 'struct'")
-}
-
-test "a prototype's unknown type is blamed if a variable shares it, but not for a missing semicolon"
-    with scenarios {
-  record = "struct s \{ char a; int b; };\n"
-  expect_refused(
-    "#include <stdio.h>\n{record}FILE *open_log(void),\n     *current;\n",
-    "3: unknown type FILE",
-  )
-
-  expect_refused(
-    "#include <stdio.h>\nFILE *open_log(void)\n{record}",
-    "3: expected ';', not 'struct'",
-  )
-}
-
-test "a guard that begins with an underscore lets a familiar header replace a length"
-    with scenarios {
-  expect_refused(
-    """
-      #ifndef _GUARD_H
-      #define _GUARD_H
-      #define N 3
-      #include <stdint.h>
-      struct s \{ char a[N]; uint32_t b; };
-      #endif
-
-      """,
-    "5: <stdint.h> may redefine N, so put its #define below the #include",
-  )
-}
-
-test "a file's own bool is refused above even a familiar header" with scenarios {
-  expect_refused(
-    "typedef int bool;\n#include <stdio.h>\nstruct s \{ char a; bool b; };\n",
-    "2: <stdio.h> may redefine bool, so put its typedef below the #include",
-  )
-}
-
-test "a file that's missing or has no records is refused" with scenarios {
-  with_tool(() => {
-    expect run_command("--from lab.h")
-      == CommandResult { exit_code: 2, stderr: "lab.h: no such file or folder\n" }
-
-    write_file("lab.h", each("", "struct node; int count(struct node *first);"))
-    expect run_command("--from lab.h")
-      == CommandResult { exit_code: 2, stderr: "lab.h: no struct or union is defined\n" }
   })
 }
 
@@ -679,19 +506,6 @@ test "with a file, help gives the sizes of its types too, and --help lists the o
     expect output.lines().all(line => line.char_count() <= 80)
     expect not run_command("", input: "help\n").stdout.contains("size_t")
     expect run_command("--help").stdout.contains("\n  --from FILE ")
-  })
-}
-
-test "the greeting's options repeat a lesson on a file, whatever its name" with scenarios {
-  name = each("lab.h", "my lab's $1.h", "-lab.h")
-  input = "8\n16\n17\n4\n9\nskip\n"  // The second exercise is made up.
-  with_tool(() => {
-    write_file(name, "struct s \{ char a; long b; char c; };")
-    lesson = run_command("--from={shlex.quote(name)} --level 2", input: input)
-    advised = lesson.stdout.lines()[0].cut('(').1?.strip_suffix(" repeats this lesson)")
-      else panic("expected options")
-    expect lesson.stdout.contains("== Exercise 2 (level 2) ")
-    expect lesson.exit_code == 0 and run_command(advised, input: input) == lesson
   })
 }
 
