@@ -1,7 +1,6 @@
 // These tests run the real main on a simulated machine.
 import server/scenarios { CommandResult, run_command, write_file }
 import ./rules { Rules, explanations }
-import ./wavering_student { typed_while_wavering }
 
 const whole_size = "aligning by whole size (3 or 4 bytes to 4, any larger to 8)"
 const members_only = "(this aligns members; a record's size rounds to its most aligned member)"
@@ -9,7 +8,7 @@ const members_only = "(this aligns members; a record's size rounds to its most a
 pub fn with_tool(scene: fn()) { scenarios.run(main, autostart: false, scene) }
 
 // Returns the lines that a student types who follows these rules through a whole lesson.
-fn typed_by(rules: Rules, seed: Int, level: Level, rounds: Int) -> Text {
+pub fn typed_by(rules: Rules, seed: Int, level: Level, rounds: Int) -> Text {
   var lesson = Tutor.new(seed, level), typed = ""
   for _ in 0..rounds {
     exercise = lesson.next_exercise().exercise
@@ -21,12 +20,12 @@ fn typed_by(rules: Rules, seed: Int, level: Level, rounds: Int) -> Text {
   typed
 }
 
-fn names_in(screen: Str) -> List<Text> {
+pub fn names_in(screen: Str) -> List<Text> {
   lines = screen.replace("\n    {members_only}", "").replace("\n    together with ", " + ")
   lines.lines().filter_map(line => line.strip_prefix("  * ").map(name => "{name}"))
 }
 
-fn names_of(named: [Rules]) -> List<Text> {
+pub fn names_of(named: [Rules]) -> List<Text> {
   named.map(rules => rules.mistakes().map(mistake => mistake.title).join(" + "))
 }
 
@@ -263,66 +262,6 @@ test "skip shows the answers, and quit or the end of the input ends the lesson" 
   })
 }
 
-test "padding that another member of a union assigns isn't called or drawn zero" with scenarios {
-  bytes = "5b 61 00 00 72 56 78 2f 15 68 4c 34"
-  assignments = """
-    v starts as all zeros. Each line changes only the bytes of what it assigns:
-
-        v.a = 0x615b;
-        v.c.d = 0x2f78643f;
-        v.c.e.f = 0x5672;
-        v.c.e.g = 0x344c6815;
-
-    """
-
-  chart = """
-      part     offset size align  0  1  2  3  4  5  6  7  8  9  10 11
-      a             0    2     2  5b 61
-      b             2    2     2        00 00
-      c             4    8     4              ────────────────────────
-        c.d         4    4     4              72 56 78 2f
-        c.e         4    8     4              ────────────────────────
-          c.e.f     4    2     2              72 56
-          padding   6    2                          78 2f
-          c.e.g     8    4     4                          15 68 4c 34
-        c.h         4    1     1              72
-      all of v      0   12     4  5b 61 00 00 72 56 78 2f 15 68 4c 34
-
-    """
-
-  with_tool(() => {
-    options = "--seed 11 --level 3 --rounds 2"
-    answered = run_command(options, input: "skip\n8\n12\n{bytes}\n").stdout
-    expect answered.contains("\nCorrect.\n\n{chart}")
-    expect answered.contains("\n{assignments}\nGive every byte")
-
-    skipped = run_command(options, input: "skip\nskip\n").stdout
-    expect skipped.ends_with("\n{assignments}\n  Bytes of v: {bytes}\n\n{chart}")
-  })
-}
-
-test "padding that another member of a union uses is drawn in hex, even if it's 00" with scenarios {
-  with_tool(() => {
-    output = run_command("--seed 63 --level 3 --rounds 2", input: "skip\nskip\n").stdout
-    expect output.ends_with("""
-        Bytes of v: 6a 00 62 00 00 00 00 00 60 17 75 40 5f 23 00 00
-
-        part     offset size align  0  1  2  3  4  5  6  7  8  9  10 11 12 13 14 15
-        a             0   12     4  ────────────────────────────────────
-          a.b         0   12     4  6a 00 62 00 00 00 00 00 60 17 75 40
-          a.c         0    3     1  6a 00 62
-          a.d         0    4     2  ────────────
-            a.d.e     0    2     2  6a 00
-            a.d.f     2    1     1        62
-            padding   3    1                 00
-        g            12    2     2                                      5f 23
-        padding      14    2                                                  .. ..
-        all of v      0   16     4  6a 00 62 00 00 00 00 00 60 17 75 40 5f 23 .. ..
-
-      """)
-  })
-}
-
 test "nothing is marked before the last question, and every byte has to be given" with scenarios {
   // short a; char b[5]; which ends in one byte of padding.
   lines = typed_by(:real, 2, 1, 2).lines().last_items(3).map(line => "{line}")
@@ -346,116 +285,6 @@ test "too many bytes are wrapped below the correct ones" with scenarios {
     expect output.contains(
       "\n                 not {"11 ".repeat(15)}11\n                     22 33\n"
     )
-  })
-}
-
-test "the lesson ends with a score and what to review" with scenarios {
-  input = typed_by(:one(:no_padding), 1, 1, 3)
-  with_tool(() => {
-    output = run_command("--seed 1", input: input).stdout
-    expect output.ends_with("""
-      You got 0 of 3 exercises right.
-
-      To review, from 3 exercises:
-        * leaving out all padding
-      Each member starts at a multiple of its alignment, even if that leaves a gap.
-
-      """)
-  })
-}
-
-// Returns the explanations in a lesson's closing review, each with its number of exercises.
-fn review_in(screen: Str) -> List<(Text, Int)> {
-  screen.split_text("\nTo review, from ").list()[1..].map(entry => {
-    (names_in(entry)[0], entry.cut(' ').0.to_int() else panic("expected a count"))
-  })
-}
-
-// Expects a lesson to end by listing just these explanations, in this order.
-fn expect_review(options: Str, input: Str, entries: [(Rules, Int)]) {
-  with_tool(() => {
-    expect review_in(run_command(options, input: input).stdout)
-      == entries.map(((rules, count)) => (names_of([rules])[0], count))
-  })
-}
-
-test "the review drops a misunderstanding that a later diagnosis ruled out" with scenarios {
-  // The first exercise is put down to never aligning to more than 4.
-  expect_review(
-    "--seed 5 --rounds 2",
-    "4\n12\n16\n2\n16\n48 2b 12 53 54 2d 00 00 00 00 00 00 00 00 00 00\n",
-    [(:two(:no_padding, :rounded_to_eight), 1)],
-  )
-
-  // The first exercise is put down to aligning every member like the most aligned one.
-  expect_review(
-    "--level 3 --rounds 2 --seed 3",
-    "16\n20\n4\n32\n1\n16\n00 00 00 00 6b 5a 20 00 00 00 5b 21 00 00 37 72\n",
-    [(:two(:aligned_to_size, :reordered), 1)],
-  )
-}
-
-test "one diagnosis can take several exercises off the review" with scenarios {
-  // The first two exercises are put down to aligning by whole size.
-  expect_review(
-    "--seed 5 --level 2 --rounds 3",
-    "8\n24\n24\n40\n4\n16\n72 30 2b 54 74 5a 00 00 12 3b 47 20 00 00 00 00\n1\n10\n8\n16\n",
-    [(:two(:all_as_most_aligned, :rounded_to_eight), 1)],
-  )
-}
-
-test "a lesson ends with the score if nothing is left to review" with scenarios {
-  // Leaving out all padding is named after the second exercise, and ruled out after the third.
-  input = "8\n11\n8\n20\n16\n28\n4\n30\n4\n12\n8\n16\n"
-  with_tool(() => {
-    output = run_command("--seed 3 --level 2 --rounds 3", input: input).stdout
-    expect output.ends_with("\nYou got 0 of 3 exercises right.\n")
-  })
-}
-
-test "the review keeps an exercise that the later diagnosis doesn't cover" with scenarios {
-  // The first and third exercises are put down to leaving out all padding. The second is correct.
-  expect_review(
-    "--seed 51 --rounds 4",
-    "3\n8\n21\n8\n10\n20 00 4f 5b 70 7b 71 45 00 00\n30\n31\n35\n4\n9\n20 1e 00 00 67 24 4f 34 7b\n",
-    [(:one(:no_padding), 1), (:two(:aligned_to_four, :no_trailing_padding), 1)],
-  )
-}
-
-test "the review keeps a misunderstanding that's still listed in a pair" with scenarios {
-  expect_review(
-    "--level 1 --seed 10 --rounds 2",
-    "1\n4\n16\n2\n16\n1b 1e 42 7d 71 39 5c 5a 00 00 00 00 00 00 00 00\n",
-    [(:one(:aligned_to_four), 1)],
-  )
-}
-
-// Works out what there is to review from the diagnoses on the screen, as a student would.
-fn review_by_the_diagnoses(screen: Str) -> List<(Text, Int)> {
-  var blamed = List<Text?>()  // What each wrong exercise counts toward.
-  for page in screen.cut_text("\nYou got").0.split_text("== Exercise") {
-    feedback = page.cut_text("\nNot quite.\n").1 else continue
-    listed = names_in(feedback)
-    covered = feedback.cut_text("\nYour answers to ").1?.cut(' ').0.to_int() else 1
-    blamed.push(if listed is [only] { only } else { none })
-    for at in blamed.size - covered..blamed.size {
-      if blamed[at] is some(name) and not listed.any(other => other.contains(name)) {
-        blamed[at] = none
-      }
-    }
-  }
-
-  var review = Map<Text, Int>()
-  for name in blamed.filter_map(name => name) { review.increment(name) }
-  review.map((name, count) => (name, count))
-}
-
-test "the review has just what no later diagnosis ruled out, in order" (seed: Int, level: Level)
-    with scenarios {
-  input = typed_while_wavering(seed, level, 30)
-  with_tool(() => {
-    output = run_command("--seed {seed} --level {level} --rounds 30", input: input).stdout
-    expect review_in(output) == review_by_the_diagnoses(output)
   })
 }
 
