@@ -1,6 +1,6 @@
 import random
 import ./c_types { Member }
-import ./drawn_records { drawn_definitions }
+import ./random_records { random_definitions }
 import ./exercise { Store }
 import ./generator { Level, Style }
 import ./literal_student { span_by_the_rules }
@@ -38,16 +38,18 @@ test "bytes that were asked for are drawn in their places" {
     """
 }
 
-fn drawn(record: CType) -> Text { draw(Exercise { record, questions: [:total_size] }) }
+fn drawing_of(record: CType) -> Text { draw(Exercise { record, questions: [:total_size] }) }
 
 // Draws a struct of one array of chars, whose name is this long.
-fn drawn_with(name_size: Int, size: Int) -> Text {
-  drawn(:record(:struct, [Member { name: "n".repeat(name_size), c_type: :array(char(), size) }]))
+fn drawing_of_array(name_size: Int, size: Int) -> Text {
+  drawing_of(:record(:struct, [
+    Member { name: "n".repeat(name_size), c_type: :array(char(), size) },
+  ]))
 }
 
 test "the part column grows to one more than its longest entry" {
-  expect drawn_with(11, 1).starts_with("  part     offset size align  0\n  nnnnnnnnnnn   0 ")
-  expect drawn_with(12, 1) == """
+  expect drawing_of_array(11, 1).starts_with("  part     offset size align  0\n  nnnnnnnnnnn   0 ")
+  expect drawing_of_array(12, 1) == """
       part      offset size align  0
       nnnnnnnnnnnn   0    1     1  ██
       all of v       0    1     1  ██
@@ -56,7 +58,7 @@ test "the part column grows to one more than its longest entry" {
 }
 
 test "the number columns grow if they must, and a large record has no chart" {
-  expect drawn(struct_of([:array(char(), 999), :array(char(), 9000)])) == """
+  expect drawing_of(struct_of([:array(char(), 999), :array(char(), 9000)])) == """
       part     offset size align
       a             0  999     1
       b           999 9000     1
@@ -64,7 +66,7 @@ test "the number columns grow if they must, and a large record has no chart" {
 
     """
 
-  expect drawn(struct_of([:array(char(), 65531), int()])) == """
+  expect drawing_of(struct_of([:array(char(), 65531), int()])) == """
       part       offset  size align
       a               0 65531     1
       padding     65531     1
@@ -78,7 +80,7 @@ test "each byte takes the most columns that fit in 48, or in what's left of 80" 
   for name_size in 1..=63 {
     start = 19 + max(name_size, 11)
     for size in 1..=50 {
-      lines = drawn_with(name_size, size).lines().map(line => line.char_list())
+      lines = drawing_of_array(name_size, size).lines().map(line => line.char_list())
       pitch = min(min(48, 80 - start) / size, 3)
       end = if pitch <= 0 { start - 2 } else { start + size * pitch - min(pitch - 1, 1) }
       expect lines[1].size == end and lines[2].size == end and lines[0].size <= 80
@@ -87,19 +89,20 @@ test "each byte takes the most columns that fit in 48, or in what's left of 80" 
 }
 
 test "the ruler leaves out a number that would pass column 80" {
-  expect drawn_with(16, 45).lines()[0].ends_with(" 36  40")
-  expect drawn_with(15, 45).lines()[0].ends_with(" 36  40  44")
+  expect drawing_of_array(16, 45).lines()[0].ends_with(" 36  40")
+  expect drawing_of_array(15, 45).lines()[0].ends_with(" 36  40  44")
 }
 
 test "four records in an array are all drawn, in however many dimensions" {
   record = struct_of([:array(:array(struct_of([char()]), 2), 2)])
-  names = drawn(record).lines().filter(line => line.contains("─")).map(line => line[..9].trim())
+  names =
+    drawing_of(record).lines().filter(line => line.contains("─")).map(line => line[..9].trim())
   expect names.join(" ") == "a[0][0] a[0][1] a[1][0] a[1][1]"
 }
 
 test "of five records only the first and last are drawn, but all of v has every one" {
   record = struct_of([struct_of([:array(struct_of([short(), char()]), 5)])])
-  expect drawn(record) == """
+  expect drawing_of(record) == """
       part      offset size align  0       4       8       12      16
       a              0   20     2  ────────────────────────────────────────
         a.a[0]       0    4     2  ────────
@@ -272,8 +275,8 @@ fn is_left_out(part: Part, record: CType) -> Bool {
 test "whatever a drawing of a file's record leaves out, the rest is where the rules put it" (
   seed: Int,
 ) {
-  record = drawn_definitions(seed, 1)[0].record
-  lines = drawn(record).lines().map(line => "{line}")
+  record = random_definitions(seed, 1)[0].record
+  lines = drawing_of(record).lines().map(line => "{line}")
   var rows =
     lines[1..].filter(line => line.trim() != "...").map(line => read_row_below(lines[0], line))
   summary = rows.pop() else panic("expected a row")

@@ -2,7 +2,7 @@ import random
 import ./advice_reader { untrue_sentences }
 import ./c_file
 import ./c_types { CType, Definition }
-import ./drawn_records { drawn_definitions }
+import ./random_records { random_definitions }
 import ./generator { Style }
 import ./literal_student { Reading, work_by_the_words }
 import ./rules { explanations }
@@ -51,7 +51,7 @@ test "working by a name's words gives the answers that it's named for, however t
 }
 
 test "on a file's record too, a name's words give its answers and all advice is true" (seed: Int) {
-  exercise = exercise_on(drawn_definitions(seed, 1)[0])
+  exercise = exercise_on(random_definitions(seed, 1)[0])
   expect_names_to_fit(exercise)
   expect Mistake.all.flat_map(mistake => untrue_sentences(advice(mistake), exercise)) == []
 }
@@ -59,7 +59,7 @@ test "on a file's record too, a name's words give its answers and all advice is 
 test "a name's words give its answers in an array of records that need trailing padding" (
   seed: Int,
 ) {
-  element = struct_of([int(), drawn_definitions(seed, 1)[0].record, char()])
+  element = struct_of([int(), random_definitions(seed, 1)[0].record, char()])
   record = struct_of([char(), CType.array(element, 3), char()])
   expect_names_to_fit(exercise_on(Definition { name: "r", record }))
 }
@@ -77,7 +77,7 @@ test "in a lesson on a file, the listed words fit the answers and really are tol
   student = bullets([explanations[choice % explanations.size]])
 
   // With up to 16 members, most records have more questions than are asked.
-  var lesson = Tutor.new(seed, 1, drawn_definitions(seed, 6, most_members: each(4, 16)))
+  var lesson = Tutor.new(seed, 1, random_definitions(seed, 6, most_members: each(4, 16)))
   while lesson.exercises_set < 8 and not lesson.is_over() {
     probe = lesson.next_exercise()
     worked = ([Rules.real] + probe.told_apart).map(rules => {
@@ -97,7 +97,7 @@ test "in a lesson on a file, the listed words fit the answers and really are tol
 }
 
 test "the C and the questions for a file's record are the exercise that's marked" (seed: Int) {
-  exercise = exercise_on(drawn_definitions(seed, 1)[0])
+  exercise = exercise_on(random_definitions(seed, 1)[0])
   (_, some(source)) = heading(1, 1, Probe(exercise, [])).cut_text("=\n") else panic("expected C")
   [printed] = c_file.read_records(source) else panic("expected one record")
   for question in exercise.questions {

@@ -3,26 +3,26 @@
 import random { Rng }
 import ./c_types { CType, Definition, Kind, Member, Scalar }
 
-pub fn drawn_definitions(seed: Int, count: Size, most_members: Int = 4) -> List<Definition> {
+pub fn random_definitions(seed: Int, count: Size, most_members: Int = 4) -> List<Definition> {
   var rng = random.new(seed)
   List.filled_by(count, at => Definition {
     name: "r{at}",
-    record: drawn_record(edit rng, 2, most_members),
+    record: random_record(edit rng, 2, most_members),
   })
 }
 
-fn drawn_record(edit rng: Rng, depth: Int, most_members: Int = 4) -> CType {
+fn random_record(edit rng: Rng, depth: Int, most_members: Int = 4) -> CType {
   kind: Kind = if rng.chance(0.3) { :union } else { :struct }
   :record(
     kind,
-    List.filled_by(rng.between(1, most_members), at => drawn_member(edit rng, at, depth)),
+    List.filled_by(rng.between(1, most_members), at => random_member(edit rng, at, depth)),
   )
 }
 
-fn drawn_member(edit rng: Rng, at: Int, depth: Int) -> Member {
+fn random_member(edit rng: Rng, at: Int, depth: Int) -> Member {
   name = "{"m".repeat(if rng.chance(0.1) { rng.between(2, 30) } else { 1 })}{at}"
   var c_type = if depth > 0 and rng.chance(0.3) {
-    drawn_record(edit rng, depth - 1)
+    random_record(edit rng, depth - 1)
   } else {
     CType.scalar(Scalar.all[rng.below(Scalar.all.size)])
   }
