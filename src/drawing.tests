@@ -1,10 +1,11 @@
 import random
 import ./c_types { Member }
-import ./random_records { random_definitions }
+import ./drawing_reader { PrintedDrawing, read_drawing }
 import ./exercise { Store }
 import ./generator { Level, Style }
 import ./literal_student { span_by_the_rules }
 import ./notation
+import ./random_records { random_definitions }
 import ./samples { char, int, part_of, short, struct_of, union_of }
 import ./screen_reader { part_named }
 
@@ -119,27 +120,6 @@ test "of five records only the first and last are drawn, but all of v has every 
     """
 }
 
-test "each bar covers the bytes that its row's numbers give" (
-  seed: Int,
-  level: Level,
-  style: Style,
-) {
-  var rng = random.new(seed)
-  exercise = generator.generate(edit rng, level, style)
-  size = lay_out(exercise.record, :real).size
-  pitch = if size <= 16 { 3 } else if size <= 24 { 2 } else { 1 }
-  for line in draw(exercise).lines()[1..] {
-    expect line.char_count() <= 80
-    offset = line[14..17].trim().to_int() else panic("expected an offset")
-    length = line[17..22].trim().to_int() else panic("expected a size")
-    bar = line[30..].char_list()
-    for byte in 0..size {
-      is_drawn = bar.get(byte * pitch) is some(symbol) and symbol != ' '
-      expect is_drawn == (offset <= byte < offset + length)
-    }
-  }
-}
-
 // Only a few records in a hundred have padding that another member uses, so each run tries many.
 test "every row shows the bytes that are marked correct, and .. just where no scalar is" (
   seed: Int,
@@ -151,40 +131,13 @@ test "every row shows the bytes that are marked correct, and .. just where no sc
   }
 }
 
-fn expect_bytes_drawn(exercise: Exercise) {
-  some(:bytes(correct)) = exercise.answers(:real).last() else panic("expected bytes")
-  layout = lay_out(exercise.record, :real)
-  scalars = exercise.record.parts().filter(part => part.c_type is :scalar(_))
-  spans = scalars.map(part => layout.find(part.route))
-
-  // A nested record's row is only a line over its members.
-  for line in draw(exercise).lines()[1..].filter(line => not line.contains("─")) {
-    offset = line[14..17].trim().to_int() else panic("expected an offset")
-    length = line[17..22].trim().to_int() else panic("expected a size")
-    bar = line[30..]
-    expect notation.read_answer(:contents([]), bar) == :bytes(correct[offset..offset + length])
-    for at, cell in bar.words().list() {
-      expect (cell != "..") == spans.any(span => span.offset <= offset + at < span.end())
-    }
-  }
-}
-
-// A row as it's printed. Padding has no alignment, which is read as 1.
-data PrintedRow { name: Text, span: Span, bar: List<Char> }
-
-fn read_row(line: Str) -> PrintedRow {
-  span = Span {
-    offset: line[14..17].trim().to_int() else panic("expected an offset"),
-    size: line[17..22].trim().to_int() else panic("expected a size"),
-    alignment: line[22..28].trim().to_int() else 1,
-  }
-
-  expect line[22..28].is_blank() == line.contains("padding")
-  PrintedRow { name: line[..14].trim(), span, bar: line[30..].char_list() }
-}
-
-fn is_covered(byte: Int, record: CType, parts: [Part]) -> Bool {
-  parts.map(part => span_by_the_rules(record, part)).any(span => span.offset <= byte < span.end())
+test "each bar covers the bytes that its row's numbers give" (
+  seed: Int,
+  level: Level,
+  style: Style,
+) {
+  var rng = random.new(seed)
+  expect_bars(read_made_up(generator.generate(edit rng, level, style)))
 }
 
 test "a drawing has each part where the rules put it, and padding just between them" (
@@ -194,65 +147,40 @@ test "a drawing has each part where the rules put it, and padding just between t
 ) {
   var rng = random.new(seed)
   exercise = generator.generate(edit rng, level, style)
-  lines = draw(exercise).lines().map(line => "{line}")
-  var rows = lines[1..].map(line => read_row(line))
-  summary = rows.pop() else panic("expected a row")
-  expect_parts(rows.filter(row => row.name != "padding"), exercise.record)
-  expect_padding(rows.filter(row => row.name == "padding"), exercise.record)
-  expect_summary(summary, lines[0][30..], exercise.record)
+  printed = read_made_up(exercise)
+  expect_parts(printed, exercise.record, shown: exercise.record.parts())
+  expect_padding(printed, exercise.record, shown: exercise.record.parts())
+  expect_summary(printed, exercise.record)
+  expect_whole_ruler(printed)
   if style is :offsets {
-    expect rows.all(row => row.bar.has('.') == (row.name == "padding"))
+    expect printed.rows.all(row => row.bar.has('.') == row.is_padding())
   }
 }
 
-fn expect_parts(rows: [PrintedRow], record: CType) {
-  for row in rows {
-    expect row.span == span_by_the_rules(record, part_named(record, "v.{row.name}"))
-  }
-
-  // An array's scalars share the array's row.
-  for part in record.parts().filter(part => part.c_type is not :array(_, _)) {
-    expect rows.count(row => part.name == row.name or part.name.starts_with("{row.name}[")) == 1
-  }
+test "whatever a drawing of a file's record leaves out, the rest is where the rules put it" (
+  seed: Int,
+) {
+  record = random_definitions(seed, 1)[0].record
+  printed = read_drawing(drawing_of(record))
+  shown = record.parts().filter(part => not is_left_out(part, record))
+  expect_parts(printed, record, shown)
+  expect_padding(printed, record, shown)
+  expect_summary(printed, record)
+  if printed.pitch() > 0 { expect_bars(printed) }
 }
 
-// A byte is in one padding row for each record that holds it and has no member there.
-fn expect_padding(rows: [PrintedRow], record: CType) {
-  records = [record.whole()] + record.parts().filter(part => part.c_type is :record(_, _))
-  for byte in 0..=span_by_the_rules(record, record.whole()).size {
-    gaps = records.count(outer => {
-      is_covered(byte, record, [outer]) and not is_covered(byte, record, outer.children())
-    })
+// A made-up record's drawing always has the same columns, all its rows, and a chart.
+fn read_made_up(exercise: Exercise) -> PrintedDrawing {
+  printed = read_drawing(draw(exercise))
+  expect printed.titles == "  part     offset size align" and printed.ellipses == 0
 
-    expect rows.count(row => row.span.offset <= byte < row.span.end()) == gaps
-  }
-}
+  // The part column is 12 wide, after a margin of 2.
+  expect printed.rows.all(row => row.indent + row.name.size <= 2 + 12)
 
-fn expect_summary(row: PrintedRow, ruler: Str, record: CType) {
-  expect row.name == "all of v" and row.span == span_by_the_rules(record, record.whole())
-  pitch = if row.span.size <= 16 { 3 } else if row.span.size <= 24 { 2 } else { 1 }
-  scalars = record.parts().filter(part => part.c_type is :scalar(_))
-  for byte in 0..row.span.size {
-    expect (row.bar[byte * pitch] != '.') == is_covered(byte, record, scalars)
-    if pitch == 3 or byte % 4 == 0 { expect ruler[byte * pitch..].cut(' ').0 == "{byte}" }
-  }
-}
-
-// Reads a row whose columns end where their titles do.
-fn read_row_below(titles: Str, line: Str) -> PrintedRow {
-  [offset_end, size_end, end] = ["offset", "size", "align"].map(title => {
-    (titles.find_bytes(title) else panic("expected a title")) + title.size
-  }) else panic("there are three")
-
-  (name, some(offset)) = line[..offset_end].cut_last(' ') else panic("expected a gap")
-  expect line[offset_end] == ' '
-  span = Span {
-    offset: offset.to_int() else panic("expected an offset"),
-    size: line[offset_end..size_end].trim_start().to_int() else panic("expected a size"),
-    alignment: line.slice(size_end, end)?.trim_start().to_int() else 1,
-  }
-
-  PrintedRow { name: name.trim(), span, bar: line.slice(end + 2, line.size)?.char_list() else [] }
+  size = span_by_the_rules(exercise.record, exercise.record.whole()).size
+  expect printed.summary.span.size == size
+  expect printed.pitch() == if size <= 16 { 3 } else if size <= 24 { 2 } else { 1 }
+  printed
 }
 
 // Returns whether a part is in an array of more than four records, and not in its first or last.
@@ -272,52 +200,88 @@ fn is_left_out(part: Part, record: CType) -> Bool {
   false
 }
 
-test "whatever a drawing of a file's record leaves out, the rest is where the rules put it" (
-  seed: Int,
-) {
-  record = random_definitions(seed, 1)[0].record
-  lines = drawing_of(record).lines().map(line => "{line}")
-  var rows =
-    lines[1..].filter(line => line.trim() != "...").map(line => read_row_below(lines[0], line))
-  summary = rows.pop() else panic("expected a row")
-  expect summary.span == span_by_the_rules(record, record.whole())
+fn expect_parts(printed: PrintedDrawing, record: CType, shown: [Part]) {
+  rows = printed.rows.filter(row => not row.is_padding())
+  expect rows.map(row => part_named(record, "v.{row.name}")) == shown.filter(part => has_row(part))
+  for row in rows {
+    expect row.span == span_by_the_rules(record, part_named(record, "v.{row.name}"))
+  }
+}
 
-  // An array's scalars share the array's row, and an array of records has none of its own.
-  shown = record.parts().filter(part => {
-    has_row = if part.last_element().c_type is :record(_, _) {
-      part.c_type is :record(_, _)
-    } else {
-      not part.name.ends_with("]")
-    }
+// An array's scalars share the array's row, and an array of records has none of its own.
+fn has_row(part: Part) -> Bool {
+  if part.last_element().c_type is :record(_, _) {
+    part.c_type is :record(_, _)
+  } else {
+    not part.name.ends_with("]")
+  }
+}
 
-    has_row and not is_left_out(part, record)
-  })
-
-  expect rows.filter(row => row.name != "padding").map(row => (row.name, row.span))
-    == shown.map(part => (part.name, span_by_the_rules(record, part)))
-
-  // A byte is in one padding row for each record that's shown, holds it and has no member there.
+// A byte is in one padding row for each record that's shown, holds it and has no member there.
+fn expect_padding(printed: PrintedDrawing, record: CType, shown: [Part]) {
   records = [record.whole()] + shown.filter(part => part.c_type is :record(_, _))
   gaps = records.flat_map(outer => {
-    whole = span_by_the_rules(record, outer)
-    members = outer.children().map(member => span_by_the_rules(record, member))
-    bytes_of(whole).filter(byte => not members.any(span => span.offset <= byte < span.end()))
+    members = spans_of(outer.children(), record)
+    bytes_of(span_by_the_rules(record, outer)).filter(byte => not is_covered(byte, members))
   })
 
-  expect rows.filter(row => row.name == "padding").flat_map(row => bytes_of(row.span)).sorted()
+  expect printed.rows.filter(row => row.is_padding()).flat_map(row => bytes_of(row.span)).sorted()
     == gaps.sorted()
-  if summary.bar.is_empty() { return }
+}
 
-  expect lines.all(line => line.char_count() <= 80)
-  pitch = summary.bar.size.ceil_div(summary.span.size)
-  scalars = record.parts().filter(part => part.c_type is :scalar(_))
-  for byte in 0..summary.span.size {
-    expect (summary.bar[byte * pitch] != '.') == is_covered(byte, record, scalars)
-    for row in rows {
-      expect (row.bar.get(byte * pitch) is some(symbol) and symbol != ' ')
-        == bytes_of(row.span).has(byte)
+fn expect_summary(printed: PrintedDrawing, record: CType) {
+  row = printed.summary
+  expect row.name == "all of v" and row.span == span_by_the_rules(record, record.whole())
+  if printed.pitch() == 0 { return }
+
+  scalars = spans_of(record.parts().filter(part => part.c_type is :scalar(_)), record)
+  bar = row.bar.char_list()
+  for byte in 0..row.span.size {
+    expect (bar[byte * printed.pitch()] != '.') == is_covered(byte, scalars)
+  }
+}
+
+fn expect_bars(printed: PrintedDrawing) {
+  pitch = printed.pitch()
+  for row in printed.rows + [printed.summary] {
+    bar = row.bar.char_list()
+    for byte in 0..printed.summary.span.size {
+      is_drawn = bar.get(byte * pitch) is some(symbol) and symbol != ' '
+      expect is_drawn == is_covered(byte, [row.span])
     }
   }
+}
+
+fn expect_bytes_drawn(exercise: Exercise) {
+  some(:bytes(correct)) = exercise.answers(:real).last() else panic("expected bytes")
+  layout = lay_out(exercise.record, :real)
+  scalars = exercise.record.parts().filter(part => part.c_type is :scalar(_))
+  spans = scalars.map(part => layout.find(part.route))
+
+  // A nested record's row is only a line over its members.
+  printed = read_made_up(exercise)
+  for row in printed.rows.filter(row => not row.bar.contains("─")) + [printed.summary] {
+    expect notation.read_answer(:contents([]), row.bar)
+      == :bytes(correct[row.span.offset..row.span.end()])
+    for at, cell in row.bar.words().list() {
+      expect (cell != "..") == is_covered(row.span.offset + at, spans)
+    }
+  }
+}
+
+fn expect_whole_ruler(printed: PrintedDrawing) {
+  pitch = printed.pitch()
+  for byte in 0..printed.summary.span.size {
+    if pitch == 3 or byte % 4 == 0 { expect printed.ruler[byte * pitch..].cut(' ').0 == "{byte}" }
+  }
+}
+
+fn spans_of(parts: [Part], record: CType) -> List<Span> {
+  parts.map(part => span_by_the_rules(record, part))
+}
+
+fn is_covered(byte: Int, spans: [Span]) -> Bool {
+  spans.any(span => span.offset <= byte < span.end())
 }
 
 fn bytes_of(span: Span) -> List<Int> { List.filled_by(span.size, at => span.offset + at) }

@@ -2,9 +2,9 @@ import random
 import ./advice_reader { untrue_sentences }
 import ./c_file
 import ./c_types { CType, Definition }
-import ./random_records { random_definitions }
 import ./generator { Style }
 import ./literal_student { Reading, work_by_the_words }
+import ./random_records { random_definitions }
 import ./rules { explanations }
 import ./samples { char, int, struct_of }
 import ./screen_reader { part_named, read_exercise }
