@@ -2,11 +2,10 @@
 """Has gcc take the built tutor's lessons, by compiling the C that the tutor prints."""
 import os
 import pathlib
-import platform
 import re
-import shutil
 import subprocess
-import sys
+
+import gcc
 
 
 def declaration_in(exercise):
@@ -32,13 +31,9 @@ def compiler_answer(exercise, flags=()):
 
 def check_drawing(exercise):
     """Has the compiler confirm the offset, size and alignment in each row."""
-    source = f"#include <stddef.h>\n{declaration_in(exercise)}\n"
-    rows = re.findall(r"^ +([a-z](?:[.\[]\S+)?) +(\d+) +(\d+) +(\d)  ", exercise, re.M)
-    assert len(rows) >= 2, exercise
-    for name, offset, size, alignment in rows:
-        source += f"_Static_assert(offsetof(__typeof__(v), {name}) == {offset}"
-        source += f' && sizeof v.{name} == {size} && _Alignof(v.{name}) == {alignment}, "{name}");\n'
-    subprocess.run(["gcc", "-fsyntax-only", "-x", "c", "-"], input=source.encode(), check=True)
+    facts = gcc.facts_in_drawing(exercise, "__typeof__(v)")
+    assert len(facts) >= 2, exercise
+    gcc.expect_to_compile(f"#include <stddef.h>\n{declaration_in(exercise)}\n{gcc.assertions(facts)}")
 
 
 def check_recorded_answers():
@@ -64,10 +59,7 @@ def take_lesson(options, flags=()):
     return screen.decode()
 
 
-if not shutil.which("gcc") or (sys.platform, platform.machine()) != ("linux", "x86_64"):
-    with open(os.environ["SKIP_FILE"], "w") as reason:
-        reason.write("it needs gcc on x86-64 Linux")
-    sys.exit(0)
+gcc.skip_unless_available()
 
 check_recorded_answers()
 

@@ -1,17 +1,24 @@
 #!/usr/bin/env python3
 """Gives gcc and the built tutor the same C files, and has gcc confirm all that the tutor says.
 
-Half of the files are damaged. The tutor may refuse those, but if it doesn't, gcc has to agree.
-An argument sets the number of files.
+It makes four checks:
+- try_file writes random files and damages half of them. The tutor may refuse those, but gcc has to
+  agree with every lesson that it does give.
+- try_packing_macro puts a header's packing macro at each place in a declaration, on the same terms.
+- try_prototype writes random prototypes that gcc takes, which the tutor has to pass over.
+- check_familiar_headers has gcc list the macros of the headers that the tutor knows. The tutor has to
+  refuse a length that one of them would replace.
+
+An argument sets the number of files, and with it the numbers of declarations and prototypes.
 """
 import os
 import pathlib
-import platform
 import random
 import re
-import shutil
 import subprocess
 import sys
+
+import gcc
 
 HEADERS = "#include <stdbool.h>\n#include <stddef.h>\n#include <stdint.h>\n"
 SCALARS = [
@@ -41,6 +48,9 @@ ANY_LENGTHS = [
     "", "*", "static 4", "__restrict__ n", "1 << 4", "(n + 7) >> 3 & ~1", "n % 2 ^ 1 | !n",
     "n <= 0 || n != 3 ? 1 : n", "sizeof(int[2][3])", "p->a + p[1].b", "(n, 2)",
 ]
+
+# What __builtin_classify_type gives for a struct. A union is the next, and a pointer is lower.
+STRUCT_CLASS = 12
 
 
 class Author:
@@ -96,39 +106,41 @@ class Author:
         return [storage, *record, name, ";"] if storage or not tag else [*record, ";"]
 
 
-def compile_errors(source):
-    command = ["gcc", "-fsyntax-only", "-w", "-x", "c", "-"]
-    return subprocess.run(command, input=source.encode(), capture_output=True).stderr.decode()
-
-
-def assertions(page, record):
-    """Returns C that only compiles if the page's answers and drawing are true of the record."""
+def facts_on(page, record):
+    """Returns a C condition on the type `record` for each of the page's answers and drawn parts."""
     facts = [f"offsetof({record}, {name}) == {offset}"
              for name, offset in re.findall(r"^  Offset of v\.(\S+) in v: (\d+)", page, re.M)]
     facts.append(f"sizeof({record}) == " + re.search(r"^  Size of v: (\d+)", page, re.M)[1])
-    for name, offset, size, alignment in re.findall(r"^ +(\S+) +(\d+) +(\d+) +(\d)\b", page, re.M):
-        part = f"(({record} *)0)->{name}"
-        facts.append(f"offsetof({record}, {name}) == {offset} && sizeof {part} == {size}"
-                     f" && _Alignof({part}) == {alignment}")
-    return "".join(f'_Static_assert({fact}, "");\n' for fact in facts)
+    return facts + gcc.facts_in_drawing(page, record)
+
+
+def heading_of(page):
+    return re.search(r"\((.*)\)", page)[1]
+
+
+def typedef_for_record(heading, name):
+    """Returns C that gives this name to the file's record that has this heading."""
+    # Damage can turn a record's first name into a pointer to it, or a pointer to such a pointer. So
+    # each round follows one pointer, as `*value`, or leaves a record as it is, as `*&value`.
+    source, reached = "", heading
+    for depth in range(4):
+        value = f"{name}_{depth}"
+        source += f"extern __typeof__({reached}) {value};\n"
+        is_record = f"__builtin_classify_type({value}) >= {STRUCT_CLASS}"
+        reached = f"*__builtin_choose_expr({is_record}, &{value}, {value})"
+    return f"{source}typedef __typeof__({reached}) {name};\n"
 
 
 def confirm(source, pages):
     """Has gcc confirm each page against the file itself, and against the C that's on the page."""
+    # Damage may define m1 below a member of that name, which the assertions still have to name.
     source += "\n\n#undef m1\n"
     for at, page in enumerate(pages):
-        # Damage can turn a record's first name into a pointer to it, or a pointer to such a pointer.
-        own = re.search(r"\((.*)\)", page)[1]
-        for depth in range(4):
-            value = f"value{at}_{depth}"
-            source += f"extern __typeof__({own}) {value};\n"
-            own = f"*__builtin_choose_expr(__builtin_classify_type({value}) >= 12, &{value}, {value})"
-        source += f"typedef __typeof__({own}) own{at};\n"
+        source += typedef_for_record(heading_of(page), f"own{at}")
         printed = re.search(r"^    (struct|union) \{.*?^    \}", page, re.S | re.M)[0]
         source += f"typedef {printed} printed{at};\n"
-        source += assertions(page, f"own{at}") + assertions(page, f"printed{at}")
-    errors = compile_errors(source)
-    assert not errors, source + errors
+        source += gcc.assertions(facts_on(page, f"own{at}") + facts_on(page, f"printed{at}"))
+    gcc.expect_to_compile(source)
 
 
 def run_tutor(source):
@@ -162,7 +174,7 @@ def try_file(seed):
         assert is_damaged or re.search("over (65,536|100)", tutor.stderr), (source, tutor)
         return False
     pages = tutor.stdout.split("== Exercise")[1:]
-    assert is_damaged or [re.search(r"\((.*)\)", page)[1] for page in pages] == author.headings, source
+    assert is_damaged or [heading_of(page) for page in pages] == author.headings, source
     confirm(source, pages)
     return True
 
@@ -192,7 +204,7 @@ def try_prototype(seed):
     function = any_declaration(rng, f"f(int n, struct s *p, {', '.join(parameters)})")
     above = HEADERS + PROTOTYPE_HEADERS + "struct s { char a; int b; };\n"
     source = f"{above}{rng.choice(FUNCTION_WORDS)} {function};\n"
-    assert not compile_errors(source), source
+    gcc.expect_to_compile(source)
     tutor = run_tutor(source)
     assert tutor.returncode == 0 and tutor.stdout == run_tutor(above).stdout, source + tutor.stderr
     for member in parameters:
@@ -233,10 +245,7 @@ def check_familiar_headers():
     assert "SIZE_WIDTH" in seen
 
 
-if not shutil.which("gcc") or (sys.platform, platform.machine()) != ("linux", "x86_64"):
-    with open(os.environ["SKIP_FILE"], "w") as reason:
-        reason.write("it needs gcc on x86-64 Linux")
-    sys.exit(0)
+gcc.skip_unless_available()
 
 count = int(sys.argv[1]) if len(sys.argv) > 1 else 600
 accepted = [seed for seed in range(count) if try_file(seed)]
