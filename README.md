@@ -1,16 +1,32 @@
 # Structure Padding Tutor
 
-A terminal tutor for how C lays out structs, arrays and unions on x86-64 Linux. It asks for offsets,
-sizes and bytes, draws the correct layout, and works out which misunderstanding explains a wrong
-answer. If several do, it picks a next exercise that tells them apart.
+This is a terminal tutor for students who are learning how C lays out structs, arrays and unions on
+x86-64 Linux. It shows you a *record*, which is a struct or a union, and asks for offsets, sizes and
+bytes. Then it draws the correct layout, and works out which misunderstanding explains any wrong
+answers. If several do, it picks a *follow-up* exercise that tells them apart.
 
-    stet build
+## Taking a lesson
+Build the tutor with `stet build`, and then start it in one of these ways:
+
     tmp/main                         # go on until you type quit
     tmp/main --level 3 --rounds 10   # start with deep nesting, and stop after ten exercises
     tmp/main --from lab.h            # practice on the records in your own C file
-    tmp/main --seed 5                # the lesson below
+
+Type a number in decimal or as `0x18`. Type bytes in hex, as `5a 4b 00 00` or `5a4b....`, where `..`
+means `00`. At any question, `help` shows the machine's rules, `skip` shows the answers, and `quit`
+ends the lesson with a list of what to review. Two correct exercises in a row raise the level: 1 has
+scalars and arrays, 2 adds nested structs and unions, and 3 nests them more deeply.
+
+Here is a whole lesson, in which the student typed what follows each question mark. The same command
+and answers give you the same lesson.
 
 ```text
+$ tmp/main --seed 5 --rounds 2
+Structure Padding Tutor (--seed 5 repeats this lesson)
+The machine is x86-64 Linux. Type help for its rules, skip, or quit.
+
+== Exercise 1 (level 1) ======================================================
+
     struct {
         char a;
         char b;
@@ -46,20 +62,69 @@ Your answers are exactly what you'd get by any one of these:
 This one is chosen to tell these apart:
   * aligning a record like its first member
   * forgetting trailing padding
+
+    struct {
+        short a;
+        int b;
+        char c;
+    } v;
+
+Offset of v.b in v? 4
+Size of v? 9
+
+v starts as all zeros. Each line changes only the bytes of what it assigns:
+
+    v.a = 0x4b5a;
+    v.b = 0x5346514a;
+    v.c = 0x1a;
+
+Give every byte of v in hex, lowest address first (.. also means 00).
+Bytes of v? 5a 4b .. .. 4a 51 46 53 1a
+
+Not quite.
+  right  Offset of v.b in v: 4
+  wrong  Size of v: 12, not 9
+  wrong  Bytes of v: 5a 4b 00 00 4a 51 46 53 1a 00 00 00
+                 not 5a 4b 00 00 4a 51 46 53 1a
+
+  part     offset size align  0  1  2  3  4  5  6  7  8  9  10 11
+  a             0    2     2  5a 4b
+  padding       2    2              .. ..
+  b             4    4     4              4a 51 46 53
+  c             8    1     1                          1a
+  padding       9    3                                   .. .. ..
+  all of v      0   12     4  5a 4b .. .. 4a 51 46 53 1a .. .. ..
+
+Your answers to 2 exercises are exactly what you'd get by:
+  * forgetting trailing padding
+
+A record's size is rounded up to its alignment, so arrays of it stay aligned.
+
+You got 0 of 2 exercises right.
+
+To review, from 1 exercise:
+  * forgetting trailing padding
+A record's size is rounded up to its alignment, so arrays of it stay aligned.
 ```
 
-Type a number in decimal or as `0x18`. Type bytes in hex, as `5a 4b 00 00` or `5a4b....`, where `..`
-means `00`. At any question, `help` shows the machine's rules, `skip` shows the answers, and `quit`
-ends the lesson with a list of what to review. Two correct exercises in a row raise the level: 1 has
-scalars and arrays, 2 adds nested structs and unions, and 3 nests them more deeply.
-
-The tutor knows 17 misunderstandings, which src/rules.stet lists, and also tries them two at a time,
+The tutor knows 17 misunderstandings, which src/rules.stet lists. It also tries them two at a time,
 unless the two contradict each other or add up to another explanation.
 
-## Your own records
-With `--from FILE`, each struct and union that's defined at the top level of the file is set once.
-A follow-up comes from the file if one of its records will do, and `skip` always moves on to the next
-record. Given this lab.h:
+## Practicing on your own records
+With `--from FILE`, each struct and union that's defined at the top level of the file is set once. It's
+printed as `v`, with typedefs and earlier records written out. A follow-up comes from the file if one
+of its records will do, and otherwise is made up. `skip` always moves on to the next record.
+
+**A macro from a header can make the marks wrong.** The tutor reads no header, so it takes most of
+their macros for the file's own names. Below <netdb.h>, the member `char *h_addr;` takes no room at
+all, but the tutor gives it 8 bytes. In `} PACKED;` it sees only a variable.
+
+**A record gets six questions at most.** If it has more, just the first three and the last three are
+asked, so the size of `v` is still last. The marks, the diagnosis and the answers after `skip` cover
+only those, and a follow-up has to tell the explanations apart by them. The whole record is still
+printed and drawn.
+
+For example, save this as lab.h:
 
 ```c
 #include <stdint.h>
@@ -73,9 +138,30 @@ struct shape {
 };
 ```
 
-`tmp/main --from lab.h` sets `point_t`, and then this:
+This is a whole lesson on it:
 
 ```text
+$ tmp/main --seed 1 --from lab.h
+Structure Padding Tutor (--seed 1 --from lab.h repeats this lesson)
+The machine is x86-64 Linux. Type help for its rules, skip, or quit.
+
+== Exercise 1 (point_t) ======================================================
+
+    struct {
+        short x;
+        short y;
+    } v;
+
+Offset of v.y in v? 2
+Size of v? 4
+
+Correct.
+
+  part     offset size align  0  1  2  3
+  x             0    2     2  ██ ██
+  y             2    2     2        ██ ██
+  all of v      0    4     2  ██ ██ ██ ██
+
 == Exercise 2 (struct shape) =================================================
 
     struct {
@@ -107,59 +193,62 @@ Correct.
   padding         22    2                              ..
   name            24    8     8                          ████████
   all of v         0   32     8  █.████████████████████..████████
+
+You got 2 of 2 exercises right.
 ```
 
-**A record gets six questions at most.** If it has more, just the first three and the last three are
-asked, so the size of `v` is still last. The marks, the diagnosis and the answers after `skip` cover
-only those, and a follow-up has to tell the explanations apart by them. The whole record is still
-printed and drawn.
+### What a file may hold
+- It may have struct and union definitions, forward declarations, typedefs, and variables without
+  initial values.
+- A member may be a `char`, `short`, `int`, `long` or `long long`, signed or unsigned, or a `float`,
+  `double`, `bool`, `size_t` or any of `int8_t` to `uint64_t`. It may also be a pointer, a nested or
+  earlier record, a typedef's type, or an array of any of these. Members may be `const`, and several
+  may share a declaration.
+- An array's length is a positive number, or a name from `#define NAME number`.
+- Comments, `#include <...>`, an include guard, `#pragma once` and function prototypes are passed over.
+  The guard should come first, since it's refused below most headers.
 
-**The file may hold**
-- Struct and union definitions, forward declarations, typedefs, and variables without initial values.
-- Members that are `char`, `short`, `int`, `long` or `long long`, signed or unsigned, `float`,
-  `double`, `bool`, `size_t`, `int8_t` to `uint64_t`, pointers, nested or earlier records, typedef
-  names, and arrays of these. They may be `const`, or several to a declaration.
-- Array lengths that are a positive number, or a name from `#define NAME number`.
-- Comments, `#include <...>`, an include guard, `#pragma once` and function prototypes, which are all
-  passed over. The guard should come first, since it's refused below most headers.
+### What's refused
+The tutor refuses anything else. It prints the first such place, as in `lab.h:6: bit-fields aren't
+supported`, and exits with 2. It also exits with 2 if the file can't be read or has no records.
+- It refuses bit-fields, enums, attributes, unnamed members, `long double`, `volatile`, lengths such
+  as `N + 1`, initial values, function bodies and other `#` lines.
+- It refuses unknown types, even behind a pointer as in `FILE *log`.
+- A record can't be empty, be over 65,536 bytes, or have over 100 members when it's written out.
+- A length can't have its `#define` above an `#include` that may redefine it, as <limits.h> does
+  `NAME_MAX`. The tutor errs toward refusing, and trusts no header once the file has defined a macro
+  that begins with `_`, even its include guard. A length that's defined below every header is fine.
+- A name that begins with two underscores can't be directly before a record's `{` or directly after
+  its `}`. It may be a macro that changes the layout, as `__EPOLL_PACKED` is.
+- A name can't be repeated where C forbids that. A typedef or a variable that's declared again also
+  needs any parameters written just as before, names and all, though C doesn't ask that.
+- A type can't have over 64 stars, `const`s and lengths, and brackets of any kind can't be nested over
+  200 deep.
 
-**Anything else is refused.** The tutor prints the first such place, as in `lab.h:6: bit-fields aren't
-supported`, and exits with 2. In a prototype, it may blame an earlier word that only a prototype can
-have, such as a return type of `FILE *`. It also exits with 2 if the file can't be read or has no
-records. Among what's refused:
-- Bit-fields, enums, attributes, unnamed members, `long double`, `volatile`, lengths such as `N + 1`,
-  initial values, function bodies and other `#` lines.
-- Unknown types, even behind a pointer as in `FILE *log`, and names that C forbids repeating. A
-  pointer to a function can't be declared again with its parameters written differently, either.
-- A record of over 65,536 bytes, or over 100 members when it's written out, or with no members.
-- A length whose `#define` is above an `#include` that may redefine it, as <limits.h> does `NAME_MAX`.
-  The tutor errs toward refusing, and trusts no header once the file has defined a macro that begins
-  with `_`, even its include guard. A length that's defined below every header is fine.
-- A name that begins with two underscores, directly before a record's `{` or directly after its `}`.
-  It may be a macro that changes the layout, as `__EPOLL_PACKED` is.
-- A type with over 64 stars, `const`s and lengths, or brackets of any kind nested over 200 deep.
+The tutor may accept a file that gcc rejects for clashing with a header, as `typedef unsigned size_t;`
+does with <unistd.h>.
 
-**A prototype may have more than a member:** unknown types, enums, `long double`, `__int128`, complex
+### The fine print on prototypes
+A prototype may have more than a member may: unknown types, enums, `long double`, `__int128`, complex
 types, `_Atomic`, `volatile`, `restrict` and `noreturn`, and a parameter's length such as `1 << 4`. It
-isn't fully checked, so one that gcc rejects may be passed over too. It still can't have:
-- An attribute, an `asm` label, `typeof`, `__extension__` or a body.
-- A header's macro beside a type or after the parameters, as in `API int f(void) __THROW;`. `complex`
-  is only known below <complex.h> or <tgmath.h>, and `noreturn` below <stdnoreturn.h>.
-- An enum's definition, or braces, quotes or digraphs such as `<:` among its parameters.
-- A type that's left out, as in `f(void);`, or a nameless array in parentheses, as in `int ([3])`.
-- A length whose `#define` a header may redefine, as above.
-- In its return type, an array that a member couldn't have, or a record that's defined after a word
+isn't fully checked, so one that gcc rejects may be passed over too. When one is refused, the tutor may
+blame an earlier word that only a prototype can have, such as a return type of `FILE *`.
+- It can't have an attribute, an `asm` label, `typeof`, `__extension__` or a body.
+- It can't have a header's macro beside a type or after the parameters, as in
+  `API int f(void) __THROW;`. `complex` is only known below <complex.h> or <tgmath.h>, and `noreturn`
+  below <stdnoreturn.h>.
+- It can't define an enum, or have braces, quotes or digraphs such as `<:` among its parameters.
+- It can't leave out a type, as `f(void);` does, or put a nameless array in parentheses, as in
+  `int ([3])`.
+- It can't use a length whose `#define` a header may redefine, as above.
+- Its return type can't have an array that a member couldn't have, or define a record after a word
   such as `inline` or `volatile`.
 
-**Other macros from headers still go unnoticed, and can make the marks wrong.** No header is read, so
-the tutor takes them for the file's own names. Below <netdb.h>, the member `char *h_addr;` takes no
-room at all, but the tutor gives it 8 bytes. In `} PACKED;` it sees only a variable. It may also accept
-a file that gcc rejects for clashing with a header, as `typedef unsigned size_t;` does with <unistd.h>.
-
 ## What's proved
-These hold for every record and every answer, provided that the tutor doesn't crash or hang. They're
-about what the tutor works out and decides. Reading your C file, getting the lines that you type, and
-printing are only tested. So if a file is misread, its answers can be wrong.
+`stet prove` shows that the statements below hold for every record and every answer, provided that the
+tutor doesn't crash or hang. They're about what the tutor works out and decides. Reading your C file,
+getting the lines that you type, and printing are only tested. So if a file is misread, its answers can
+be wrong.
 
 **The correct answers**
 - Each offset and size that a student is marked against is what the System V ABI requires, at any
@@ -206,32 +295,41 @@ An explanation is one misunderstanding, or a pair of them, from the tutor's list
 - The review has exactly those counts, and no explanation whose count is zero.
 
 ## What's only tested
-- That a compiler agrees. On any machine, the tutor has to give gcc's recorded answers to the 32
-  exercises in test/gcc_answers.txt. Where there's gcc on x86-64 Linux, a script confirms that file,
-  and has gcc answer 120 of the built tutor's exercises and confirm their drawings.
-- Reading a file, and refusing one. Tests try each kind of declaration and refusal. Where there's gcc,
-  a script draws 600 files and damages half of them. For each that the tutor accepts, gcc has to
-  compile it and confirm every answer and every part's row in the drawing. The script also puts a
-  packing macro at every place in 30 declarations, draws 150 prototypes that have to be passed over,
-  and tries the familiar headers under each macro that they test.
-- Which offsets are asked for in a file's record.
-- That the printed C and questions are the exercise that's marked. Tests read them back.
-- The drawing. Tests read back its numbers, padding, ruler and bytes, and compare them with a plain
-  model of the layout and with the bytes that were marked. They do so for records such as a file may
-  have too, where some rows or the whole chart are left out.
-- Getting lines from the input, the commands, and printing the corrections and the tutor's decisions.
-- The review's order and its printing. Tests work it out again from the diagnoses on the screen.
-- That each mistaken rule does what its name says. A simulated student works generated exercises by
-  the printed words of every name and pair, and tries aligning by whole size on the record itself
-  too, and aligning each record in an array, unless they forbid it. Each rule also has an example
-  worked by hand, and gcc's own flags act out three of them. The student works records such as a file
-  may have too.
-- That the tutor's list leaves out no pair. It explains a simulated student who follows any two
+`stet test --scripts` tries the rest on chosen and random examples, so a case that it never tries could
+still be wrong.
+
+**Agreeing with a compiler**
+- On any machine, the tutor has to give gcc's recorded answers to the 32 exercises in
+  test/gcc_answers.txt. Where there's gcc on x86-64 Linux, a script confirms that file, and has gcc
+  answer 120 of the built tutor's exercises and confirm their drawings.
+
+**Reading a file**
+- Tests try each kind of declaration and refusal, and check which offsets are asked for.
+- Where there's gcc, a script writes 600 random files and damages half of them. For each that the tutor
+  accepts, gcc has to compile it and confirm every answer and every part's row in the drawing.
+- That script also puts a packing macro at every place in 30 declarations, writes 150 prototypes that
+  have to be passed over, and tries the headers that the tutor knows under each macro that they test.
+
+**Misunderstandings and advice**
+- Each mistaken rule has to do what its name says. A simulated student works random exercises by the
+  printed words of every name and pair, on made-up records and on ones such as a file may have. Unless
+  the words forbid it, the student also tries aligning the record itself by its whole size, and
+  aligning each record in an array. Each rule has an example worked by hand too, and gcc's own flags
+  act out three of them.
+- The tutor's list mustn't leave out a pair. It has to explain a simulated student who follows any two
   names, apart from aligning a record both by its whole size and like its first member.
-- That the advice is true. Tests take each sentence as a fact, and try it on generated records.
-- That the search finds an exercise that separates the explanations. It does for any two single
-  misunderstandings, and simulated students are diagnosed for each one and each listed pair, apart
-  from two pairs in which one hides the other.
-- That the options in the greeting repeat the lesson. They don't if the file's name isn't UTF-8.
-- Levels, scores and exit codes, and that long lessons and odd input cause no crash. Indexes and
-  arithmetic that aren't proved safe are checked at run time.
+- Tests take each sentence of advice as a fact, and try it on random records.
+- The search for a follow-up has to separate any two single misunderstandings. Simulated students are
+  diagnosed for each one and each listed pair, apart from two pairs in which one hides the other.
+
+**The screen and the command**
+- Tests read back the printed C and questions, to see that they're the exercise that's marked.
+- Tests read back the drawing's numbers, padding, ruler and bytes, and compare them with a plain model
+  of the layout and with the bytes that were marked. They also read back the drawings of records such
+  as a file may have, where some rows or the whole chart are left out.
+- Tests work out the review and its order again, from the diagnoses on the screen.
+- Tests repeat lessons by the options in the greeting. That doesn't work if the file's name isn't UTF-8.
+- Other tests cover getting lines from the input, the commands, printing the corrections and the
+  tutor's decisions, levels, scores and exit codes.
+- Scripts check that long lessons and odd input cause no crash. Indexes and arithmetic that aren't
+  proved safe are checked at run time.
